@@ -1,0 +1,79 @@
+// Reads decomposed text, in which each mark follows its letter, as a Yoruba headword.
+import unicode
+import ./alphabet { Letter, Tone }
+
+// What fills one place in a headword. The cases are in the order in which they break ties.
+pub type Slot = letter | space | hyphen
+
+pub type Headword {
+  // Decomposed, and with one kind of underdot. All the other fields are read from it.
+  pub readonly spelling: Text,
+  pub readonly letters: List<Letter> = [],
+  // One for each letter. A letter with no tone mark counts as mid.
+  pub readonly tones: List<Tone> = [],
+  pub readonly layout: List<Slot> = [],
+  // One for each character that can be a capital, so gb has two.
+  pub readonly capitals: List<Bool> = [],
+}
+
+// Why an editor has to look at a line.
+pub type Problem = unfamiliar(Char) | misplaced_mark(Char) | no_letters
+
+const dot_below = '\u{323}'
+
+pub fn Headword.parse(decomposed: Str) -> Headword {
+  // No mark is lost, so two texts only give the same Headword if they have the same marks.
+  claim if succeeds { result.spelling == with_standard_dots(decomposed) }
+
+  spelling = with_standard_dots(decomposed)
+  var word = Headword { spelling }, previous = ' '
+  for char in spelling.chars {
+    invariant word.spelling == spelling
+
+    word.read_char(char, previous)
+    previous = char
+  }
+
+  if word.letters.is_empty() { fail Problem.no_letters }
+  word
+}
+
+// Some keyboards type the underdot as a vertical line below, which Unicode keeps distinct.
+fn with_standard_dots(decomposed: Str) -> Text { decomposed.replace("\u{329}", "\u{323}") }
+
+// `previous` is the character before this one, or a space at the start.
+fn Headword.read_char(edit self, char: Char, previous: Char) {
+  if char is ' ' | '-' {
+    @layout.push(if char == ' ' { :space } else { :hyphen })
+  } else if Letter.of_char(char) is some(letter) {
+    @add_letter(letter, previous)
+    @capitals.push(char is 'A'..='Z')
+  } else if char == dot_below {
+    // Decomposing puts a dot before any tone mark, so it comes straight after its letter.
+    dotted = Letter.of_char(previous)?.with_dot() else fail Problem.misplaced_mark(char)
+    @letters[@letters.size - 1] = dotted
+  } else if Tone.of_mark(char) is some(tone) {
+    if not @can_take_tone(previous) { fail Problem.misplaced_mark(char) }
+    @tones[@tones.size - 1] = tone
+  } else {
+    fail Problem.unfamiliar(char)
+  }
+}
+
+fn Headword.add_letter(edit self, letter: Letter, previous: Char) {
+  if letter == :b and previous is 'g' | 'G' {
+    @letters[@letters.size - 1] = :gb
+  } else {
+    @letters.push(letter)
+    @tones.push(:mid)
+    @layout.push(:letter)
+  }
+}
+
+fn Headword.can_take_tone(self, previous: Char) -> Bool {
+  if previous is ' ' | '-' or Tone.of_mark(previous) is not none { return false }
+  @letters[@letters.size - 1].takes_tone
+}
+
+// The word as it's printed, with its marks precomposed wherever Unicode allows.
+pub fn Headword.text(self) -> Text { unicode.nfc(@spelling) }
