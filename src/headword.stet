@@ -23,7 +23,7 @@ const dot_below = '\u{323}'
 
 pub fn Headword.parse(decomposed: Str) -> Headword {
   // No mark is lost, so two texts only give the same Headword if they have the same marks.
-  claim if succeeds { result.spelling == with_standard_dots(decomposed) }
+  claim if succeeds { result.is_spelled(decomposed) }
 
   spelling = with_standard_dots(decomposed)
   var word = Headword { spelling }, previous = ' '
@@ -36,6 +36,10 @@ pub fn Headword.parse(decomposed: Str) -> Headword {
 
   if word.letters.is_empty() { fail Problem.no_letters }
   word
+}
+
+pub spec fn Headword.is_spelled(self, decomposed: Str) -> Bool {
+  @spelling == with_standard_dots(decomposed)
 }
 
 // Some keyboards type the underdot as a vertical line below, which Unicode keeps distinct.
