@@ -1,0 +1,62 @@
+// Words the results of a sort for the editors.
+import printf
+import unicode
+import ./dictionary { Entry }
+import ./headword { Problem }
+import ./word_list { Line, Sifted }
+
+pub fn list_text(entries: [Entry], shows_sources: Bool) -> Text {
+  var text = ""
+  for entry in entries {
+    text.add(entry.word.text())
+    if shows_sources {
+      for place in entry.places { text.add("\t{printable("{place}")}") }
+    }
+
+    text.add("\n")
+  }
+
+  text
+}
+
+// Lists each line that was set aside, and ends with counts that add up to the headwords read.
+pub fn account_text(sifted: Sifted, entries: [Entry]) -> Text {
+  var text = ""
+  for aside in sifted.set_aside {
+    text.add("{line_text(aside.line)} is set aside: {problem_text(aside.problem)}\n")
+  }
+
+  read = sifted.found.size + sifted.set_aside.size
+  merged = sifted.found.size - entries.size
+  text + "{read} read: {entries.size} listed, {merged} merged, {sifted.set_aside.size} set aside\n"
+}
+
+pub fn line_text(line: Line) -> Text { printable("{line.place}: \"{line.text}\"") }
+
+pub fn problem_text(problem: Problem) -> Text {
+  match problem {
+    :unfamiliar('\u{fffd}') => "it's damaged, or wasn't saved as UTF-8"
+    :unfamiliar(char) => "unfamiliar character {char_text(char)}"
+    :misplaced_mark(mark) => "misplaced or extra mark {char_text(mark)}"
+    :no_letters => "it has no letters"
+  }
+}
+
+// The code point tells an editor which character it is, even if it's invisible or a lookalike.
+fn char_text(char: Char) -> Text {
+  code = "U+{Int(char).hex(4).upper_ascii()}"
+  if not unicode.is_printable(char) { return code }
+  carrier = if unicode.category(char) == :nonspacing_mark { "◌" } else { "" }
+  "{carrier}{char} ({code})"
+}
+
+// Contributors' text and file names mustn't be able to control a terminal, or add a line.
+fn printable(text: Str) -> Text { printf.replace_control_chars(text) }
+
+test problem_text {
+  :unfamiliar('c')           => "unfamiliar character c (U+0063)"
+  :unfamiliar('\u{30c}')     => "unfamiliar character ◌\u{30c} (U+030C)"
+  :unfamiliar('\u{200b}')    => "unfamiliar character U+200B"
+  :misplaced_mark('\u{301}') => "misplaced or extra mark ◌\u{301} (U+0301)"
+  :no_letters                => "it has no letters"
+}
