@@ -15,6 +15,7 @@ pub type Headword {
   // One for each character that can be a capital, so gb has two.
   pub readonly capitals: List<Bool> = [],
 }
+  claim @tones.size == @letters.size
 
 // Why an editor has to look at a line.
 pub type Problem = unfamiliar(Char) | misplaced_mark(Char) | no_letters

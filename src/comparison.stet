@@ -1,0 +1,75 @@
+// Finds the reason why one headword comes before another.
+import ./headword { Headword }
+import ./sort_key { SortKey }
+import ./tone_order { ToneOrder }
+
+// What decides between two words, and at which index of their letters or their layout.
+pub type Reason = letter(Size) | tone(Size) | layout(Size) | capitals | macron
+
+pub data Comparison { earlier: Headword, later: Headword, reason: Reason }
+
+// Returns none if they're the same word.
+pub fn compare(a: Headword, b: Headword, order: ToneOrder) -> Comparison? {
+  claim (result is none) == (a == b)
+  claim if result is some(found) {
+    (found.earlier == a and found.later == b) or (found.earlier == b and found.later == a)
+  }
+
+  // It agrees with the list, and its reason is true of the words.
+  claim if result is some(found) {
+    SortKey.of(found.earlier, order) < SortKey.of(found.later, order)
+      and is_reason(found.reason, found.earlier, found.later, order)
+  }
+
+  if a == b { return none }
+  if SortKey.of(a, order) < SortKey.of(b, order) {
+    Comparison { earlier: a, later: b, reason: reason_for(a, b, order) }
+  } else {
+    Comparison { earlier: b, later: a, reason: reason_for(b, a, order) }
+  }
+}
+
+fn reason_for(earlier: Headword, later: Headword, order: ToneOrder) -> Reason {
+  claim if SortKey.of(earlier, order) < SortKey.of(later, order) {
+    is_reason(result, earlier, later, order)
+  }
+
+  a = SortKey.of(earlier, order)
+  b = SortKey.of(later, order)
+  if a.letters != b.letters { return :letter(shared_size(a.letters, b.letters)) }
+  if a.tones != b.tones { return :tone(shared_size(a.tones, b.tones)) }
+  if a.layout != b.layout { return :layout(shared_size(a.layout, b.layout)) }
+  if a.capitals != b.capitals { :capitals } else { :macron }
+}
+
+// Returns how many items are the same at the start of both.
+fn shared_size(a: [u8], b: [u8]) -> Size {
+  claim result <= a.size and result <= b.size and a[..result] == b[..result]
+  claim result == a.size or result == b.size or a[result] != b[result]
+
+  var size = 0
+  while size < a.size and size < b.size and a[size] == b[size] { size += 1 }
+  size
+}
+
+// Dictionary order as the spec gives it, with no use of the keys.
+spec fn is_reason(reason: Reason, a: Headword, b: Headword, order: ToneOrder) -> Bool {
+  match reason {
+    :letter(at) => agree_before(a.letters, b.letters, at)
+      and (at == a.letters.size or Int(a.letters[at]) < Int(b.letters[at]))
+    :tone(at) => a.letters == b.letters
+      and agree_before(a.tones, b.tones, at)
+      and at < a.tones.size
+      and order.rank(a.tones[at]) < order.rank(b.tones[at])
+    :layout(at) => a.letters == b.letters
+      and a.tones == b.tones
+      and agree_before(a.layout, b.layout, at)
+      and (at == a.layout.size or Int(a.layout[at]) < Int(b.layout[at]))
+    :capitals | :macron => a.letters == b.letters and a.tones == b.tones and a.layout == b.layout
+  }
+}
+
+// True if both lists are the same before this index, and `b` goes on.
+spec fn agree_before<T: Exact>(a: [T], b: [T], at: Int) -> Bool {
+  0 <= at <= a.size and at < b.size and every i in 0..at { identical(a[i], b[i]) }
+}
