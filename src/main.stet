@@ -4,6 +4,7 @@ import io
 import system
 import ./decomposition
 import ./dictionary { Place }
+import ./explanation
 import ./report
 import ./tone_order { ToneOrder, low_mid_high }
 import ./word_list { Line }
@@ -16,6 +17,7 @@ data Options {
 
 type Command =
   | sort(files: List<cli.FileOrDash>, SortOptions)  // merge lists that have a headword on each line
+  | explain(word: cli.AnyText, other: cli.AnyText)  // say which of two words comes first, and why
 
 data SortOptions {
   sources: Bool,  // follow each word with the files and lines that it came from
@@ -60,6 +62,12 @@ fn print(text: Str) {
   }
 }
 
+fn print_error(text: Str) {
+  if Stderr.write(text) is not :done {
+    fail Failure { exit_code: no_result, message: "couldn't report what was set aside" }
+  }
+}
+
 fn sort(files: [cli.FileOrDash], options: SortOptions, order: ToneOrder) -> u8 {
   var lines = if files.is_empty() { read_list("-", none) } else { [] }
   for file in files { lines.append(read_list(file.text(), file.path())) }
@@ -68,17 +76,31 @@ fn sort(files: [cli.FileOrDash], options: SortOptions, order: ToneOrder) -> u8 {
   entries = dictionary.compile(sifted.found, order)
 
   // This goes first, so that there's never a list without an account of what it leaves out.
-  if Stderr.write(report.account_text(sifted, entries)) is not :done {
-    fail Failure { exit_code: no_result, message: "couldn't report what was set aside" }
-  }
-
+  print_error(report.set_aside_text(sifted.set_aside) + report.counts_text(sifted, entries))
   print(report.list_text(entries, options.sources))
   if sifted.set_aside.is_empty() { 0 } else { needs_editor }
+}
+
+fn explain(word: Str, other: Str, order: ToneOrder) -> u8 {
+  lines = [
+    Line { place: Place { list_name: "word", line_number: 1 }, text: word.trim() },
+    Line { place: Place { list_name: "word", line_number: 2 }, text: other.trim() },
+  ]
+
+  sifted = word_list.sift(lines, decompose(lines))
+  [a, b] = sifted.found else {
+    print_error(report.set_aside_text(sifted.set_aside))
+    return needs_editor
+  }
+
+  print("{explanation.explain(a.word, b.word, order)}\n")
+  0
 }
 
 fn run(options: Options) -> u8 {
   match options.command {
     :sort(files, sort_options) => sort(files, sort_options, options.tones)
+    :explain(word, other) => explain(word.text(), other.text(), options.tones)
   }
 }
 

@@ -87,3 +87,28 @@ test "a reader that goes away ends the tool with 141" with scenarios {
     expect process.wait_for_exit(1m) == 141
   })
 }
+
+test "explain uses the editors' tone order" with scenarios {
+  with_tool(() => {
+    expect run_command("explain --tones high,mid,low bà bá") == CommandResult {
+      stdout: "bá comes before bà: the letters tie, "
+        + "and on letter 2 (a), high is before low in the tone order high,mid,low.\n",
+    }
+  })
+}
+
+test "explain takes a word that begins with a hyphen" with scenarios {
+  with_tool(() => {
+    expect run_command("explain -kí kí").stdout.starts_with("kí comes before -kí:")
+  })
+}
+
+test "explain says why a word has no place in the list" with scenarios {
+  with_tool(() => {
+    expect run_command("explain coco ''") == CommandResult {
+      exit_code: 1,
+      stderr: "word:1: \"coco\" is set aside: unfamiliar character c (U+0063)\n"
+        + "word:2: \"\" is set aside: it has no letters\n",
+    }
+  })
+}

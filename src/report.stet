@@ -3,7 +3,7 @@ import printf
 import unicode
 import ./dictionary { Entry }
 import ./headword { Problem }
-import ./word_list { Line, Sifted }
+import ./word_list { Line, SetAside, Sifted }
 
 pub fn list_text(entries: [Entry], shows_sources: Bool) -> Text {
   var text = ""
@@ -19,21 +19,24 @@ pub fn list_text(entries: [Entry], shows_sources: Bool) -> Text {
   text
 }
 
-// Lists each line that was set aside, and ends with counts that add up to the headwords read.
-pub fn account_text(sifted: Sifted, entries: [Entry]) -> Text {
+pub fn set_aside_text(set_aside: [SetAside]) -> Text {
   var text = ""
-  for aside in sifted.set_aside {
+  for aside in set_aside {
     text.add("{line_text(aside.line)} is set aside: {problem_text(aside.problem)}\n")
   }
 
+  text
+}
+
+pub fn counts_text(sifted: Sifted, entries: [Entry]) -> Text {
   read = sifted.found.size + sifted.set_aside.size
   merged = sifted.found.size - entries.size
-  text + "{read} read: {entries.size} listed, {merged} merged, {sifted.set_aside.size} set aside\n"
+  "{read} read: {entries.size} listed, {merged} merged, {sifted.set_aside.size} set aside\n"
 }
 
 pub fn line_text(line: Line) -> Text { printable("{line.place}: \"{line.text}\"") }
 
-pub fn problem_text(problem: Problem) -> Text {
+fn problem_text(problem: Problem) -> Text {
   match problem {
     :unfamiliar('\u{fffd}') => "it's damaged, or wasn't saved as UTF-8"
     :unfamiliar(char) => "unfamiliar character {char_text(char)}"
