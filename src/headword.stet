@@ -39,8 +39,9 @@ pub fn Headword.parse(decomposed: Str) -> Headword {
   word
 }
 
+// This doesn't call `with_standard_dots`, so that a mark dropped there would break the proof.
 pub spec fn Headword.is_spelled(self, decomposed: Str) -> Bool {
-  @spelling == with_standard_dots(decomposed)
+  @spelling == decomposed.replace("\u{329}", "\u{323}")
 }
 
 // Some keyboards type the underdot as a vertical line below, which Unicode keeps distinct.
