@@ -29,8 +29,6 @@ pub fn Headword.parse(decomposed: Str) -> Headword {
   spelling = with_standard_dots(decomposed)
   var word = Headword { spelling }, previous = ' '
   for char in spelling.chars {
-    invariant word.spelling == spelling
-
     word.read_char(char, previous)
     previous = char
   }

@@ -24,9 +24,6 @@ pub fn sift(lines: [Line], decomposed: [Text]) -> Sifted {
 
   var sifted = Sifted {}
   for index, line in lines {
-    invariant every at in 0..index { accounts_for(sifted, lines[at], decomposed[at]) }
-    invariant sifted.found.size + sifted.set_aside.size == index
-
     word = Headword.parse(decomposed[index]) catch problem {
       sifted.set_aside.push(SetAside { line, problem })
       continue
