@@ -1,6 +1,7 @@
 // Reads decomposed text, in which each mark follows its letter, as a Yoruba headword.
 import unicode
 import ./alphabet { Letter, Tone }
+import ./orthography { capitals_in, layout_of, letters_in, tones_in }
 
 // What fills one place in a headword. The cases are in the order in which they break ties.
 pub type Slot = letter | space | hyphen
@@ -8,12 +9,25 @@ pub type Slot = letter | space | hyphen
 pub type Headword {
   // Decomposed, and with one kind of underdot. All the other fields are read from it.
   pub readonly spelling: Text,
-  pub readonly letters: List<Letter> = [],
+  pub readonly letters: List<Letter>,
   // One for each letter. A letter with no tone mark counts as mid.
-  pub readonly tones: List<Tone> = [],
-  pub readonly layout: List<Slot> = [],
+  pub readonly tones: List<Tone>,
+  pub readonly layout: List<Slot>,
   // One for each character that can be a capital, so gb has two.
-  pub readonly capitals: List<Bool> = [],
+  pub readonly capitals: List<Bool>,
+}
+  claim @tones.size == @letters.size
+  claim @letters == letters_in(@spelling.chars.remaining())
+  claim @tones == tones_in(@spelling.chars.remaining())
+  claim @layout == layout_of(@spelling.chars.remaining())
+  claim @capitals == capitals_in(@spelling.chars.remaining())
+
+// What has been read of a Headword so far.
+type Reading {
+  letters: List<Letter> = [],
+  tones: List<Tone> = [],
+  layout: List<Slot> = [],
+  capitals: List<Bool> = [],
 }
   claim @tones.size == @letters.size
 
@@ -27,14 +41,27 @@ pub fn Headword.parse(decomposed: Str) -> Headword {
   claim if succeeds { result.is_spelled(decomposed) }
 
   spelling = with_standard_dots(decomposed)
-  var word = Headword { spelling }, previous = ' '
+  var reading = Reading {}, previous = ' '
+  spec var done: [Char] = []
   for char in spelling.chars {
-    word.read_char(char, previous)
+    invariant done + _rest.chars.remaining() == spelling.chars.remaining()
+    invariant reading.is_of(done) and previous == (done.last() else ' ')
+
+    reading.read_char(char, previous)
     previous = char
+    spec done += [char]
   }
 
-  if word.letters.is_empty() { fail Problem.no_letters }
-  word
+  Reading { letters, tones, layout, capitals } = take reading
+  if letters.is_empty() { fail Problem.no_letters }
+  Headword { spelling, letters, tones, layout, capitals }
+}
+
+spec fn Reading.is_of(self, chars: [Char]) -> Bool {
+  @letters == letters_in(chars)
+    and @tones == tones_in(chars)
+    and @layout == layout_of(chars)
+    and @capitals == capitals_in(chars)
 }
 
 // This doesn't call `with_standard_dots`, so that a mark dropped there would break the proof.
@@ -46,7 +73,7 @@ pub spec fn Headword.is_spelled(self, decomposed: Str) -> Bool {
 fn with_standard_dots(decomposed: Str) -> Text { decomposed.replace("\u{329}", "\u{323}") }
 
 // `previous` is the character before this one, or a space at the start.
-fn Headword.read_char(edit self, char: Char, previous: Char) {
+fn Reading.read_char(edit self, char: Char, previous: Char) {
   if char is ' ' | '-' {
     @layout.push(if char == ' ' { :space } else { :hyphen })
   } else if Letter.of_char(char) is some(letter) {
@@ -64,7 +91,7 @@ fn Headword.read_char(edit self, char: Char, previous: Char) {
   }
 }
 
-fn Headword.add_letter(edit self, letter: Letter, previous: Char) {
+fn Reading.add_letter(edit self, letter: Letter, previous: Char) {
   if letter == :b and previous is 'g' | 'G' {
     @letters[@letters.size - 1] = :gb
   } else {
@@ -74,7 +101,7 @@ fn Headword.add_letter(edit self, letter: Letter, previous: Char) {
   }
 }
 
-fn Headword.can_take_tone(self, previous: Char) -> Bool {
+fn Reading.can_take_tone(self, previous: Char) -> Bool {
   if previous is ' ' | '-' or Tone.of_mark(previous) is not none { return false }
   @letters[@letters.size - 1].takes_tone
 }
