@@ -1,7 +1,10 @@
 // Reads decomposed text, in which each mark follows its letter, as a Yoruba headword.
 import unicode
 import ./alphabet { Letter, Tone }
-import ./orthography { capitals_in, layout_of, letters_in, tones_in }
+import ./orthography {
+  capitals_in, has_problem, is_headword, is_well_formed, layout_of, letters_in, standard_chars,
+  tones_in,
+}
 
 // What fills one place in a headword. The cases are in the order in which they break ties.
 pub type Slot = letter | space | hyphen
@@ -17,10 +20,13 @@ pub type Headword {
   pub readonly capitals: List<Bool>,
 }
   claim @tones.size == @letters.size
-  claim @letters == letters_in(@spelling.chars.remaining())
-  claim @tones == tones_in(@spelling.chars.remaining())
-  claim @layout == layout_of(@spelling.chars.remaining())
-  claim @capitals == capitals_in(@spelling.chars.remaining())
+  claim is_headword(@chars())
+  claim @letters == letters_in(@chars())
+  claim @tones == tones_in(@chars())
+  claim @layout == layout_of(@chars())
+  claim @capitals == capitals_in(@chars())
+
+pub spec fn Headword.chars(self) -> [Char] { @spelling.chars.remaining() }
 
 // What has been read of a Headword so far.
 type Reading {
@@ -40,6 +46,10 @@ pub fn Headword.parse(decomposed: Str) -> Headword {
   // No mark is lost, so two texts only give the same Headword if they have the same marks.
   claim if succeeds { result.is_spelled(decomposed) }
 
+  // Every well-formed word is accepted, and nothing else is. A refusal gives the true reason.
+  claim succeeds == is_headword(standard_chars(decomposed))
+  claim if fails problem { has_problem(standard_chars(decomposed), problem) }
+
   spelling = with_standard_dots(decomposed)
   var reading = Reading {}, previous = ' '
   spec var done: [Char] = []
@@ -47,18 +57,22 @@ pub fn Headword.parse(decomposed: Str) -> Headword {
     invariant done + _rest.chars.remaining() == spelling.chars.remaining()
     invariant reading.is_of(done) and previous == (done.last() else ' ')
 
-    reading.read_char(char, previous)
+    proof orthography.misfit_spoils_word(done, char, spelling.chars.remaining())
+    reading.read_char(char, previous, proof_only(done))
     previous = char
     spec done += [char]
   }
 
   Reading { letters, tones, layout, capitals } = take reading
+  proof orthography.has_letters_unless_only_gaps(done)
+  prove done == standard_chars(decomposed)
   if letters.is_empty() { fail Problem.no_letters }
   Headword { spelling, letters, tones, layout, capitals }
 }
 
 spec fn Reading.is_of(self, chars: [Char]) -> Bool {
-  @letters == letters_in(chars)
+  is_well_formed(chars)
+    and @letters == letters_in(chars)
     and @tones == tones_in(chars)
     and @layout == layout_of(chars)
     and @capitals == capitals_in(chars)
@@ -72,8 +86,13 @@ pub spec fn Headword.is_spelled(self, decomposed: Str) -> Bool {
 // Some keyboards type the underdot as a vertical line below, which Unicode keeps distinct.
 fn with_standard_dots(decomposed: Str) -> Text { decomposed.replace("\u{329}", "\u{323}") }
 
-// `previous` is the character before this one, or a space at the start.
-fn Reading.read_char(edit self, char: Char, previous: Char) {
+// `done` has the characters before this one. `previous` is the last, or a space at the start.
+fn Reading.read_char(edit self, char: Char, previous: Char, done: ProofOnly<List<Char>>) {
+  proved require @is_of(done) and previous == (done.last() else ' ')
+  claim succeeds == orthography.ends_well(done + [char])
+  claim if succeeds { @is_of(done + [char]) }
+  claim if fails problem { problem == orthography.problem_with(char) }
+
   if char is ' ' | '-' {
     @layout.push(if char == ' ' { :space } else { :hyphen })
   } else if Letter.of_char(char) is some(letter) {
