@@ -26,7 +26,7 @@ pub type Headword {
   claim @layout == layout_of(@chars())
   claim @capitals == capitals_in(@chars())
 
-pub spec fn Headword.chars(self) -> [Char] { @spelling.chars.remaining() }
+pub spec fn Headword.chars(self) -> [Int] { utf8_chars(@spelling) }
 
 // What has been read of a Headword so far.
 type Reading {
@@ -52,15 +52,15 @@ pub fn Headword.parse(decomposed: Str) -> Headword {
 
   spelling = with_standard_dots(decomposed)
   var reading = Reading {}, previous = ' '
-  spec var done: [Char] = []
+  spec var done: [Int] = []
   for char in spelling.chars {
-    invariant done + _rest.chars.remaining() == spelling.chars.remaining()
-    invariant reading.is_of(done) and previous == (done.last() else ' ')
+    invariant done + utf8_chars(_rest) == utf8_chars(spelling)
+    invariant reading.is_of(done) and Int(previous) == (done.last() else ' ')
 
-    proof orthography.misfit_spoils_word(done, char, spelling.chars.remaining())
+    proof orthography.misfit_spoils_word(done, Int(char), utf8_chars(spelling))
     reading.read_char(char, previous, proof_only(done))
     previous = char
-    spec done += [char]
+    spec done += [Int(char)]
   }
 
   Reading { letters, tones, layout, capitals } = take reading
@@ -70,7 +70,7 @@ pub fn Headword.parse(decomposed: Str) -> Headword {
   Headword { spelling, letters, tones, layout, capitals }
 }
 
-spec fn Reading.is_of(self, chars: [Char]) -> Bool {
+spec fn Reading.is_of(self, chars: [Int]) -> Bool {
   is_well_formed(chars)
     and @letters == letters_in(chars)
     and @tones == tones_in(chars)
@@ -87,11 +87,11 @@ pub spec fn Headword.is_spelled(self, decomposed: Str) -> Bool {
 fn with_standard_dots(decomposed: Str) -> Text { decomposed.replace("\u{329}", "\u{323}") }
 
 // `done` has the characters before this one. `previous` is the last, or a space at the start.
-fn Reading.read_char(edit self, char: Char, previous: Char, done: ProofOnly<List<Char>>) {
-  proved require @is_of(done) and previous == (done.last() else ' ')
-  claim succeeds == orthography.ends_well(done + [char])
-  claim if succeeds { @is_of(done + [char]) }
-  claim if fails problem { problem == orthography.problem_with(char) }
+fn Reading.read_char(edit self, char: Char, previous: Char, done: ProofOnly<List<Int>>) {
+  proved require @is_of(done) and Int(previous) == (done.last() else ' ')
+  claim succeeds == orthography.ends_well(done + [Int(char)])
+  claim if succeeds { @is_of(done + [Int(char)]) }
+  claim if fails problem { orthography.names(problem, Int(char)) }
 
   if char is ' ' | '-' {
     @layout.push(if char == ' ' { :space } else { :hyphen })

@@ -1,4 +1,4 @@
-// How Yoruba is written, stated for claims, in terms of the characters of a decomposed word.
+// How Yoruba is written, stated for claims, in terms of the code points of a decomposed word.
 // Nothing here may call the code that reads words, or one slip would change both.
 part proofs/orthography
 
@@ -6,16 +6,16 @@ import ./alphabet { Letter, Tone }
 import ./headword { Problem, Slot }
 
 // The characters of a decomposed text, with a vertical line below as an underdot.
-pub spec fn standard_chars(decomposed: Str) -> [Char] {
-  decomposed.replace("\u{329}", "\u{323}").utf8_lossy().chars.remaining()
+pub spec fn standard_chars(decomposed: Str) -> [Int] {
+  utf8_chars(decomposed.replace("\u{329}", "\u{323}"))
 }
 
-pub spec fn is_headword(chars: [Char]) -> Bool {
+pub spec fn is_headword(chars: [Int]) -> Bool {
   is_well_formed(chars) and any char in chars { plain_letter(char) is not none }
 }
 
 // True if each character is familiar, and each mark is where it may be.
-pub spec fn is_well_formed(chars: [Char]) -> Bool {
+pub spec fn is_well_formed(chars: [Int]) -> Bool {
   claim if result {
     every char in chars { is_familiar(char) }
   }
@@ -24,7 +24,7 @@ pub spec fn is_well_formed(chars: [Char]) -> Bool {
 }
 
 // A dot goes straight after e, o or s. A tone mark goes after a vowel, m or n, and after any dot.
-pub spec fn ends_well(chars: [Char]) -> Bool {
+pub spec fn ends_well(chars: [Int]) -> Bool {
   match chars {
     [.., base, '\u{323}'] => plain_letter(base) is some(:e | :o | :s)
     [.., base, '\u{323}', mark] if is_tone_mark(mark) => plain_letter(base) is some(:e | :o)
@@ -36,31 +36,47 @@ pub spec fn ends_well(chars: [Char]) -> Bool {
 }
 
 // True if this is the first thing that's wrong with the word.
-pub spec fn has_problem(chars: [Char], problem: Problem) -> Bool {
+pub spec fn has_problem(chars: [Int], problem: Problem) -> Bool {
   if problem is :no_letters {
     return every char in chars { char is ' ' | '-' }
   }
 
   any at in 0..chars.size {
-    is_well_formed(chars[..at])
-      and not ends_well(chars[..at + 1])
-      and problem == problem_with(chars[at])
+    is_well_formed(chars[..at]) and not ends_well(chars[..at + 1]) and names(problem, chars[at])
   }
 }
 
-// What to call a character that can't be where it is.
-pub spec fn problem_with(char: Char) -> Problem {
-  if is_mark(char) { :misplaced_mark(char) } else { :unfamiliar(char) }
+// True if the problem is about this character, and calls it by its right name.
+pub spec fn names(problem: Problem, char: Int) -> Bool {
+  match problem {
+    :misplaced_mark(mark) => Int(mark) == char and is_mark(char)
+    :unfamiliar(stranger) => Int(stranger) == char and not is_familiar(char)
+    :no_letters => false
+  }
 }
 
-pub spec fn is_familiar(char: Char) -> Bool {
+// True if the text has a character that Yoruba doesn't use. This is written out apart from the
+// rules above, so that loosening one of those would break a proof.
+pub spec fn has_stranger(decomposed: Str) -> Bool {
+  any code in utf8_chars(decomposed) { is_stranger(code) }
+}
+
+spec fn is_stranger(code: Int) -> Bool {
+  match code {
+    'c' | 'q' | 'v' | 'x' | 'z' | 'C' | 'Q' | 'V' | 'X' | 'Z' => true
+    'a'..='z' | 'A'..='Z' | ' ' | '-' | 0x300 | 0x301 | 0x304 | 0x323 | 0x329 => false
+    else => true
+  }
+}
+
+spec fn is_familiar(char: Int) -> Bool {
   char is ' ' | '-' or plain_letter(char) is not none or is_mark(char)
 }
 
-spec fn is_mark(char: Char) -> Bool { char == '\u{323}' or is_tone_mark(char) }
-spec fn is_tone_mark(char: Char) -> Bool { char is '\u{300}' | '\u{304}' | '\u{301}' }
+spec fn is_mark(char: Int) -> Bool { char == '\u{323}' or is_tone_mark(char) }
+spec fn is_tone_mark(char: Int) -> Bool { char is '\u{300}' | '\u{304}' | '\u{301}' }
 
-pub spec fn letters_in(chars: [Char]) -> [Letter] {
+pub spec fn letters_in(chars: [Int]) -> [Letter] {
   last = chars.last() else return []
   if chars is [.., first, _] and paired_letter(first, last) is some(letter) {
     return letters_in(chars[..chars.size - 2]) + [letter]
@@ -71,7 +87,7 @@ pub spec fn letters_in(chars: [Char]) -> [Letter] {
 }
 
 // A letter has the mid tone, unless a mark follows it.
-pub spec fn tones_in(chars: [Char]) -> [Tone] {
+pub spec fn tones_in(chars: [Int]) -> [Tone] {
   last = chars.last() else return []
   before = tones_in(chars[..chars.size - 1])
   if ends_with_new_letter(chars) { return before + [:mid] }
@@ -84,7 +100,7 @@ pub spec fn tones_in(chars: [Char]) -> [Tone] {
   }
 }
 
-pub spec fn layout_of(chars: [Char]) -> [Slot] {
+pub spec fn layout_of(chars: [Int]) -> [Slot] {
   last = chars.last() else return []
   before = layout_of(chars[..chars.size - 1])
   match last {
@@ -94,19 +110,19 @@ pub spec fn layout_of(chars: [Char]) -> [Slot] {
   }
 }
 
-pub spec fn capitals_in(chars: [Char]) -> [Bool] {
+pub spec fn capitals_in(chars: [Int]) -> [Bool] {
   last = chars.last() else return []
   before = capitals_in(chars[..chars.size - 1])
   if plain_letter(last) is none { before } else { before + [last is 'A'..='Z'] }
 }
 
 // The b of gb doesn't start a letter.
-pub spec fn ends_with_new_letter(chars: [Char]) -> Bool {
+pub spec fn ends_with_new_letter(chars: [Int]) -> Bool {
   chars is [.., last] and plain_letter(last) is not none and chars is not [.., 'g' | 'G', 'b' | 'B']
 }
 
 // The letters that take two characters.
-spec fn paired_letter(first: Char, second: Char) -> Letter? {
+spec fn paired_letter(first: Int, second: Int) -> Letter? {
   match (first, second) {
     ('g' | 'G', 'b' | 'B') => :gb
     ('e' | 'E', '\u{323}') => :e_dot
@@ -116,7 +132,7 @@ spec fn paired_letter(first: Char, second: Char) -> Letter? {
   }
 }
 
-pub spec fn plain_letter(char: Char) -> Letter? {
+pub spec fn plain_letter(char: Int) -> Letter? {
   match char {
     'a' | 'A' => :a
     'b' | 'B' => :b

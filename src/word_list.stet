@@ -1,6 +1,7 @@
 // Divides the lines of contributors' lists into headwords and those that an editor has to look at.
 import ./dictionary { Occurrence, Place }
 import ./headword { Headword, Problem }
+import ./orthography { has_problem, has_stranger, is_headword, standard_chars }
 
 pub data Line { place: Place, text: Text }
 
@@ -22,8 +23,20 @@ pub fn sift(lines: [Line], decomposed: [Text]) -> Sifted {
   claim every at, line in lines { accounts_for(result, line, decomposed[at]) }
   claim result.found.size + result.set_aside.size == lines.size
 
+  // The well-formed words are found, and the other lines are set aside for their true reasons.
+  claim result.is_of(lines, decomposed)
+
+  // A word with an unfamiliar character always reaches an editor.
+  claim every at, line in lines {
+    if has_stranger(decomposed[at]) { result.set_aside.any(aside => aside.line == line) }
+  }
+
   var sifted = Sifted {}
   for index, line in lines {
+    invariant are_found(sifted.found, lines, decomposed, index)
+    invariant are_set_aside(sifted.set_aside, lines, decomposed, index)
+
+    proof orthography.stranger_spoils_word(decomposed[index])
     word = Headword.parse(decomposed[index]) catch problem {
       sifted.set_aside.push(SetAside { line, problem })
       continue
@@ -38,4 +51,31 @@ pub fn sift(lines: [Line], decomposed: [Text]) -> Sifted {
 spec fn accounts_for(sifted: Sifted, line: Line, decomposed: Str) -> Bool {
   sifted.found.any(one => one.place == line.place and one.word.is_spelled(decomposed))
     or sifted.set_aside.any(aside => aside.line == line)
+}
+
+pub spec fn Sifted.is_of(self, lines: [Line], decomposed: [Text]) -> Bool {
+  decomposed.size == lines.size
+    and are_found(@found, lines, decomposed, lines.size)
+    and are_set_aside(@set_aside, lines, decomposed, lines.size)
+}
+
+// True if `found` has just the headwords among the first `count` lines, in order.
+spec fn are_found(found: [Occurrence], lines: [Line], decomposed: [Text], count: Int) -> Bool {
+  require count <= lines.size and count <= decomposed.size
+
+  indexes = range_list(0, count).filter(at => is_headword(standard_chars(decomposed[at])))
+  found.size == indexes.size and every nth, at in indexes {
+    found[nth].place == lines[at].place and found[nth].word.is_spelled(decomposed[at])
+  }
+}
+
+// True if `asides` has just the others.
+spec fn are_set_aside(asides: [SetAside], lines: [Line], decomposed: [Text], count: Int) -> Bool {
+  require count <= lines.size and count <= decomposed.size
+
+  indexes = range_list(0, count).filter(at => not is_headword(standard_chars(decomposed[at])))
+  asides.size == indexes.size and every nth, at in indexes {
+    asides[nth].line == lines[at]
+      and has_problem(standard_chars(decomposed[at]), asides[nth].problem)
+  }
 }

@@ -2,10 +2,12 @@
 part of orthography
 
 // Nothing that follows a character that's out of place can mend the word.
-pub proof fn misfit_spoils_word(before: [Char], char: Char, chars: [Char]) {
+pub proof fn misfit_spoils_word(before: [Int], char: Int, chars: [Int]) {
   require is_well_formed(before), (before + [char]).is_prefix_of(chars)
   claim if not ends_well(before + [char]) {
-    not is_well_formed(chars) and has_problem(chars, problem_with(char))
+    not is_well_formed(chars) and every problem: Problem {
+      if names(problem, char) { has_problem(chars, problem) }
+    }
   }
 
   start_is_well_formed(chars, before.size + 1)
@@ -13,12 +15,12 @@ pub proof fn misfit_spoils_word(before: [Char], char: Char, chars: [Char]) {
   prove chars[..before.size] == before and chars[before.size] == char
 }
 
-proof fn start_is_well_formed(chars: [Char], size: Int) {
+proof fn start_is_well_formed(chars: [Int], size: Int) {
   require 0 <= size <= chars.size
   claim if is_well_formed(chars) { is_well_formed(chars[..size]) }
 }
 
-pub proof fn has_letters_unless_only_gaps(chars: [Char]) {
+pub proof fn has_letters_unless_only_gaps(chars: [Int]) {
   require is_well_formed(chars)
   claim if letters_in(chars).is_empty() {
     every char in chars { char is ' ' | '-' }
@@ -27,4 +29,14 @@ pub proof fn has_letters_unless_only_gaps(chars: [Char]) {
   }
 
   if chars.size > 0 { has_letters_unless_only_gaps(chars[..chars.size - 1]) }
+}
+
+pub proof fn stranger_spoils_word(decomposed: Str) {
+  claim if has_stranger(decomposed) { not is_well_formed(standard_chars(decomposed)) }
+
+  utf8_chars_replaced(decomposed, "\u{329}", "\u{323}", code => is_stranger(code))
+  if has_stranger(decomposed) {
+    prove utf8_chars(decomposed).filter(code => is_stranger(code)).size > 0
+    prove any char in standard_chars(decomposed) { is_stranger(char) }
+  }
 }
