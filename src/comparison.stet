@@ -1,5 +1,6 @@
 // Finds the reason why one headword comes before another.
 import ./headword { Headword }
+import ./orthography { has_macron_first, without_macrons }
 import ./sort_key { SortKey }
 import ./tone_order { ToneOrder }
 
@@ -39,7 +40,22 @@ fn reason_for(earlier: Headword, later: Headword, order: ToneOrder) -> Reason {
   if a.letters != b.letters { return :letter(shared_size(a.letters, b.letters)) }
   if a.tones != b.tones { return :tone(shared_size(a.tones, b.tones)) }
   if a.layout != b.layout { return :layout(shared_size(a.layout, b.layout)) }
-  if a.capitals != b.capitals { :capitals } else { :macron }
+
+  proof orthography.capitals_match_letters(earlier.chars())
+  proof orthography.capitals_match_letters(later.chars())
+  if a.capitals != b.capitals {
+    spec at = shared_size(a.capitals, b.capitals)
+    prove if a < b {
+      agree_before(earlier.capitals, later.capitals, at)
+        and later.capitals[at]
+        and not earlier.capitals[at]
+    }
+
+    return :capitals
+  }
+
+  proof orthography.only_macrons_are_left(earlier.spelling, later.spelling)
+  :macron
 }
 
 // Returns how many items are the same at the start of both.
@@ -65,7 +81,23 @@ spec fn is_reason(reason: Reason, a: Headword, b: Headword, order: ToneOrder) ->
       and a.tones == b.tones
       and agree_before(a.layout, b.layout, at)
       and (at == a.layout.size or Int(a.layout[at]) < Int(b.layout[at]))
-    :capitals | :macron => a.letters == b.letters and a.tones == b.tones and a.layout == b.layout
+    :capitals => a.letters == b.letters
+      and a.tones == b.tones
+      and a.layout == b.layout
+      and has_capital_first(b.capitals, a.capitals)
+    :macron => a.letters == b.letters
+      and a.tones == b.tones
+      and a.layout == b.layout
+      and a.capitals == b.capitals
+      and without_macrons(a.chars()) == without_macrons(b.chars())
+      and has_macron_first(b.chars(), a.chars())
+  }
+}
+
+// True if, where the two first differ, `capitals` has a capital and `others` has a small letter.
+spec fn has_capital_first(capitals: [Bool], others: [Bool]) -> Bool {
+  any at in 0..others.size {
+    agree_before(others, capitals, at) and capitals[at] and not others[at]
   }
 }
 

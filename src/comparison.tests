@@ -18,6 +18,10 @@ test reason {
   "a", "a-"      => :layout(1)
   "ọ̀ṣun", "Ọ̀ṣun" => :capitals
   "nkọ", "n̄kọ"   => :macron
+  "gBa", "Gba"   => :capitals
+  "n̄kọ", "Nkọ"   => :capitals
+  "nkọ̄", "n̄kọ"   => :macron
+  "ọ", "ọ̄"       => :macron
 }
 
 expect compare(word("il\u{e9}"), word("ile\u{301}"), low_mid_high) is none

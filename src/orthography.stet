@@ -1,7 +1,8 @@
 // How Yoruba is written, stated for claims, in terms of the code points of a decomposed word.
 // Nothing here may call the code that reads words, or one slip would change both.
-part proofs/orthography
+part proofs/orthography, proofs/macrons
 
+import unicode
 import ./alphabet { Letter, Tone }
 import ./headword { Problem, Slot }
 
@@ -114,6 +115,19 @@ pub spec fn capitals_in(chars: [Int]) -> [Bool] {
   last = chars.last() else return []
   before = capitals_in(chars[..chars.size - 1])
   if plain_letter(last) is none { before } else { before + [last is 'A'..='Z'] }
+}
+
+pub spec fn without_macrons(chars: [Int]) -> [Int] { chars.filter(char => char != '\u{304}') }
+
+// True if, where the two first differ, it's `chars` that has a macron.
+pub spec fn has_macron_first(chars: [Int], others: [Int]) -> Bool {
+  any at in 0..chars.size {
+    first_differ_at(chars, others, at) and chars[at] == '\u{304}'
+  }
+}
+
+spec fn first_differ_at(a: [Int], b: [Int], at: Int) -> Bool {
+  0 <= at <= a.size and at <= b.size and a[..at] == b[..at] and a.get(at) != b.get(at)
 }
 
 // The b of gb doesn't start a letter.
