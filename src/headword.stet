@@ -1,5 +1,6 @@
 // Reads decomposed text, in which each mark follows its letter, as a Yoruba headword.
 import unicode
+import unicode/forms
 import ./alphabet { Letter, Tone }
 import ./orthography {
   capitals_in, has_problem, is_headword, is_well_formed, layout_of, letters_in, standard_chars,
@@ -126,4 +127,17 @@ fn Reading.can_take_tone(self, previous: Char) -> Bool {
 }
 
 // The word as it's printed, with its marks precomposed wherever Unicode allows.
-pub fn Headword.text(self) -> Text { unicode.nfc(@spelling) }
+pub fn Headword.text(self) -> Text {
+  claim utf8_chars(result) == forms.normalize_spec(:nfc, @chars())
+  claim forms.normalize_spec(:nfd, utf8_chars(result)) == @chars()
+
+  printed = unicode.nfc(@spelling)
+  proof forms.form_matches_spec(:nfc, @spelling)
+  proof orthography.precomposing_can_be_undone(@spelling, printed)
+  printed
+}
+
+// Different words never print as the same text.
+pub proof fn only_duplicates_print_alike(a: Headword, b: Headword) {
+  claim (a.text() == b.text()) == (a == b) by { utf8_back(a.spelling, b.spelling) }
+}

@@ -1,8 +1,9 @@
 // How Yoruba is written, stated for claims, in terms of the code points of a decomposed word.
 // Nothing here may call the code that reads words, or one slip would change both.
-part proofs/orthography, proofs/macrons
+part proofs/orthography, proofs/macrons, proofs/printing
 
 import unicode
+import unicode/forms
 import ./alphabet { Letter, Tone }
 import ./headword { Problem, Slot }
 
