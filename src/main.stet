@@ -32,16 +32,48 @@ const no_result: u8 = 3
 
 type Failure { exit_code: u8, message: Text }
 
+// Reads standard input if there are no files.
+fn read_lists(files: [cli.FileOrDash]) -> List<Line> {
+  // Each file is read once, in order and under its own name, and all of its lines are kept.
+  claim before read_list(name, path) {
+    if files.get(read_list.calls.size) is some(file) {
+      name == file.text() and path == file.path()
+    } else {
+      files.is_empty() and name == "-" and path is none
+    }
+  }
+
+  claim if succeeds {
+    read_list.calls.size == max(files.size, 1) and read_list never failed
+  }
+
+  claim if succeeds {
+    result == read_list.calls.flat_map(call => call.result else [])
+  }
+
+  if files.is_empty() { return read_list("-", none) }
+  var lines = List<Line>()
+  for file in files { lines.append(read_list(file.text(), file.path())) }
+  lines
+}
+
 fn read_list(name: Str, path: Path?) -> List<Line> {
-  var lines = List<Line>(), line_number = 0
-  io.reader_or_stdin(path).each_line(bytes => {
-    line_number += 1
-    if Line.read(bytes, Place { list_name: name, line_number }) is some(line) { lines.push(line) }
-  }) catch e {
+  claim before io.reader_or_stdin(opened) { opened == path }
+  claim before io.Reader.read_all(reader, _) {
+    any io.reader_or_stdin(_) returned opened { identical(opened, reader) }
+  }
+
+  claim if succeeds {
+    any io.Reader.read_all(_, _) returned contents {
+      word_list.are_lines_of(result, name, contents)
+    }
+  }
+
+  contents = io.reader_or_stdin(path).read_all() catch e {
     fail Failure { exit_code: bad_input, message: "{e}" }
   }
 
-  lines
+  word_list.number_lines(name, contents)
 }
 
 fn decompose(lines: [Line]) -> List<Text> {
@@ -69,9 +101,7 @@ fn print_error(text: Str) {
 }
 
 fn sort(files: [cli.FileOrDash], options: SortOptions, order: ToneOrder) -> u8 {
-  var lines = if files.is_empty() { read_list("-", none) } else { [] }
-  for file in files { lines.append(read_list(file.text(), file.path())) }
-
+  lines = read_lists(files)
   sifted = word_list.sift(lines, decompose(lines))
   entries = dictionary.compile(sifted.found, order)
 

@@ -5,9 +5,46 @@ import ./orthography { has_problem, has_stranger, is_headword, standard_chars }
 
 pub data Line { place: Place, text: Text }
 
+// Returns the lines of a list that aren't blank.
+pub fn number_lines(list_name: Str, contents: [u8]) -> List<Line> {
+  claim are_lines_of(result, list_name, contents)
+
+  rows = (contents.strip_prefix("\u{feff}") else contents).lines()
+  var lines = List<Line>()
+  for index, row in rows {
+    invariant are_numbered(lines, list_name, rows_of(contents), index)
+
+    place = Place { list_name, line_number: index + 1 }
+    if Line.read(row, place) is some(line) { lines.push(line) }
+  }
+
+  lines
+}
+
+pub spec fn are_lines_of(lines: [Line], list_name: Str, contents: [u8]) -> Bool {
+  are_numbered(lines, list_name, rows_of(contents), rows_of(contents).size)
+}
+
+// The rows that a text editor shows, blank or not.
+spec fn rows_of(contents: [u8]) -> List<List<u8>> {
+  if contents.starts_with("\u{feff}") { contents[3..].line_list() } else { contents.line_list() }
+}
+
+// True if `lines` has each of the first `count` rows that isn't blank. Rows are numbered from 1.
+spec fn are_numbered(lines: [Line], list_name: Str, rows: [List<u8>], count: Int) -> Bool {
+  require count <= rows.size
+
+  indexes = range_list(0, count).filter(at => rows[at].trim().size > 0)
+  lines.size == indexes.size and every nth, at in indexes {
+    lines[nth].place.list_name == list_name
+      and lines[nth].place.line_number == at + 1
+      and lines[nth].text == rows[at].trim().utf8_lossy()
+  }
+}
+
 // Returns none for a blank line. Bytes that aren't UTF-8 become U+FFFD, which is unfamiliar, so
 // their line is set aside like any other.
-pub fn Line.read(bytes: [u8], take place: Place) -> Line? {
+fn Line.read(bytes: [u8], take place: Place) -> Line? {
   text = bytes.trim().utf8_lossy()
   if text.is_empty() { none } else { Line { place, text } }
 }

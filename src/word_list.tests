@@ -2,6 +2,19 @@ import ./samples { word }
 
 fn place(line_number: Int) -> Place { Place { list_name: "a", line_number } }
 
+fn numbered(contents: Str) -> List<Text> {
+  number_lines("a", contents).map(line => "{line.place} {line.text}")
+}
+
+test numbered {
+  ""                       => []
+  "\u{feff}"               => []
+  "\u{feff}\nba"           => ["a:2 ba"]
+  "ba\r\n \r\n\nbe\r"      => ["a:1 ba", "a:4 be"]
+  "ba\rbe\u{2028}bi\nbo\n" => ["a:1 ba\rbe\u{2028}bi", "a:2 bo"]
+  "\u{feff}ba\n\u{feff}be" => ["a:1 ba", "a:2 \u{feff}be"]
+}
+
 test "a blank line holds no headword" { expect Line.read(each("", " \t"), place(1)) is none }
 
 test "only the spaces around a headword are dropped" {
