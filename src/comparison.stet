@@ -69,6 +69,24 @@ fn shared_size(a: [u8], b: [u8]) -> Size {
 }
 
 // Dictionary order as the spec gives it, with no use of the keys.
+pub spec fn comes_before(a: Headword, b: Headword, order: ToneOrder) -> Bool {
+  opaque
+  any reason: Reason { is_reason(reason, a, b, order) }
+}
+
+pub proof fn keys_give_dictionary_order(a: Headword, b: Headword, order: ToneOrder) {
+  claim if SortKey.of(a, order) < SortKey.of(b, order) { comes_before(a, b, order) }
+
+  if SortKey.of(a, order) < SortKey.of(b, order) {
+    prove is_reason(reason_for(a, b, order), a, b, order)
+  }
+}
+
+// No reason holds both ways round, so an explanation can't disagree with the list.
+pub proof fn order_is_one_way(a: Headword, b: Headword, order: ToneOrder) {
+  claim not (comes_before(a, b, order) and comes_before(b, a, order))
+}
+
 spec fn is_reason(reason: Reason, a: Headword, b: Headword, order: ToneOrder) -> Bool {
   match reason {
     :letter(at) => agree_before(a.letters, b.letters, at)
