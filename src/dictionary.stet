@@ -8,10 +8,6 @@ import ./tone_order { ToneOrder }
 
 pub data Place { list_name: Text, line_number: Int }
 
-Place is Shown {
-  fn text(self) -> Text { "{@list_name}:{@line_number}" }
-}
-
 pub data Occurrence { word: Headword, place: Place }
 
 // A word of the dictionary, with every place that it was found in.

@@ -77,6 +77,12 @@ fn read_list(name: Str, path: Path?) -> List<Line> {
 }
 
 fn decompose(lines: [Line]) -> List<Text> {
+  claim if succeeds {
+    last decomposition.decompose(texts) returned decomposed
+      and texts == lines.map(line => line.text)
+      and decomposed == result
+  }
+
   decomposition.decompose(lines.map(line => line.text)) catch fault {
     message = match fault {
       :raised(reason) => "Python failed: {reason}"
@@ -100,12 +106,33 @@ fn print_error(text: Str) {
   }
 }
 
+spec fn printed_errors() -> [u8] { Stderr.write.calls.flat_map(call => call.args.bytes) }
+
 fn sort(files: [cli.FileOrDash], options: SortOptions, order: ToneOrder) -> u8 {
+  // What it prints is the dictionary of the lines that it read, and an account of all the others.
+  claim if succeeds {
+    last read_lists(named) returned read
+      and identical(named, files)
+      and last decompose(asked) returned decomposed
+      and asked == read
+      and last word_list.sift(_, _) returned parts
+      and parts.is_of(read, decomposed)
+      and last dictionary.compile(_, _) returned listed
+      and dictionary.is_dictionary(listed, parts.found, order)
+      and io.printed() == report.list_text(listed, options.sources).bytes
+      and printed_errors()
+        == report.set_aside_text(parts.set_aside).bytes
+          + report.counts(read, listed, parts.set_aside)
+      and result == if parts.set_aside.is_empty() { 0 } else { 1 }
+  }
+
+  // There's never a list without an account of what it leaves out.
+  claim before Stdout.write(_) { Stderr.write returned :done }
+
   lines = read_lists(files)
   sifted = word_list.sift(lines, decompose(lines))
   entries = dictionary.compile(sifted.found, order)
 
-  // This goes first, so that there's never a list without an account of what it leaves out.
   print_error(report.set_aside_text(sifted.set_aside) + report.counts_text(sifted, entries))
   print(report.list_text(entries, options.sources))
   if sifted.set_aside.is_empty() { 0 } else { needs_editor }

@@ -1,25 +1,44 @@
 // Words the results of a sort for the editors.
 import printf
 import unicode
-import ./dictionary { Entry }
+import ./dictionary { Entry, Place }
 import ./headword { Problem }
 import ./word_list { Line, SetAside, Sifted }
 
 pub fn list_text(entries: [Entry], shows_sources: Bool) -> Text {
-  var text = ""
-  for entry in entries {
-    text.add(entry.word.text())
-    if shows_sources {
-      for place in entry.places { text.add("\t{printable("{place}")}") }
-    }
+  claim result == entries.flat_map(entry => entry_text(entry, shows_sources).bytes)
 
-    text.add("\n")
+  var text = ""
+  for entry in entries { text.add(entry_text(entry, shows_sources)) }
+  text
+}
+
+fn entry_text(entry: Entry, shows_sources: Bool) -> Text {
+  claim if shows_sources {
+    result == "{entry.word.text()}{sources_text(entry.places)}\n"
   }
 
+  claim if not shows_sources { result == "{entry.word.text()}\n" }
+
+  var text = entry.word.text()
+  if shows_sources { text.add(sources_text(entry.places)) }
+  text.add("\n")
+  text
+}
+
+fn sources_text(places: [Place]) -> Text {
+  claim result == places.flat_map(place => "\t{place_text(place)}".bytes)
+
+  var text = ""
+  for place in places { text.add("\t{place_text(place)}") }
   text
 }
 
 pub fn set_aside_text(set_aside: [SetAside]) -> Text {
+  claim result == set_aside.flat_map(
+    aside => "{line_text(aside.line)} is set aside: {problem_text(aside.problem)}\n".bytes
+  )
+
   var text = ""
   for aside in set_aside {
     text.add("{line_text(aside.line)} is set aside: {problem_text(aside.problem)}\n")
@@ -34,7 +53,23 @@ pub fn counts_text(sifted: Sifted, entries: [Entry]) -> Text {
   "{read} read: {entries.size} listed, {merged} merged, {sifted.set_aside.size} set aside\n"
 }
 
-pub fn line_text(line: Line) -> Text { printable("{line.place}: \"{line.text}\"") }
+// A line was merged if it's a source of an entry, and not the first.
+pub spec fn counts(lines: [Line], entries: [Entry], set_aside: [SetAside]) -> [u8] {
+  merged = entries.sum(entry => entry.places.size - 1)
+  "{lines.size} read: {entries.size} listed, {merged} merged, {set_aside.size} set aside\n"
+}
+
+pub fn line_text(line: Line) -> Text {
+  claim result == "{place_text(line.place)}: \"{printf.replace_control_chars(line.text)}\""
+
+  "{place_text(line.place)}: \"{printable(line.text)}\""
+}
+
+fn place_text(place: Place) -> Text {
+  claim result == "{printf.replace_control_chars(place.list_name)}:{place.line_number}"
+
+  "{printable(place.list_name)}:{place.line_number}"
+}
 
 fn problem_text(problem: Problem) -> Text {
   match problem {

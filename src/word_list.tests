@@ -3,7 +3,8 @@ import ./samples { word }
 fn place(line_number: Int) -> Place { Place { list_name: "a", line_number } }
 
 fn numbered(contents: Str) -> List<Text> {
-  number_lines("a", contents).map(line => "{line.place} {line.text}")
+  number_lines("a", contents)
+    .map(line => "{line.place.list_name}:{line.place.line_number} {line.text}")
 }
 
 test numbered {
