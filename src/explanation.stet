@@ -1,9 +1,14 @@
 // Words a comparison as a sentence for the editors.
-import ./comparison { Comparison, compare }
+import ./comparison { Comparison, comes_before, compare }
 import ./headword { Headword, Slot }
 import ./tone_order { ToneOrder }
 
 pub fn explain(a: Headword, b: Headword, order: ToneOrder) -> Text {
+  // The sentence names first the word that the list has first.
+  claim if comes_before(a, b, order) { result.starts_with("{a.text()} comes before {b.text()}: ") }
+  claim if comes_before(b, a, order) { result.starts_with("{b.text()} comes before {a.text()}: ") }
+
+  proof comparison.order_is_one_way(a, b, order)
   found = compare(a, b, order) else return "Both are {a.text()}, so they would be merged."
   "{found.earlier.text()} comes before {found.later.text()}: {reason_text(found, order)}."
 }

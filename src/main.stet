@@ -5,9 +5,19 @@ import system
 import ./decomposition
 import ./dictionary { Place }
 import ./explanation
+import ./headword { Headword }
 import ./report
 import ./tone_order { ToneOrder, low_mid_high }
 import ./word_list { Line }
+
+// In every command, a word is only made from text that a second normalization left unchanged.
+claim never uses Headword.parse except [word_list.sift]
+
+claim before word_list.sift(lines, decomposed) {
+  last decomposition.decompose(texts) returned checked
+    and texts == lines.map(line => line.text)
+    and checked == decomposed
+}
 
 // Puts Yoruba headwords in dictionary order.
 data Options {
@@ -139,6 +149,21 @@ fn sort(files: [cli.FileOrDash], options: SortOptions, order: ToneOrder) -> u8 {
 }
 
 fn explain(word: Str, other: Str, order: ToneOrder) -> u8 {
+  // It explains the two words that it was given, in the editors' tone order, or says why it can't.
+  claim before decompose(asked) {
+    asked is [first, second] and first.text == word.trim() and second.text == other.trim()
+  }
+
+  claim if succeeds {
+    last word_list.sift(_, _) returned parts
+      and if parts.found is [first, second] {
+        result == 0
+          and io.printed() == "{explanation.explain(first.word, second.word, order)}\n".bytes
+      } else {
+        result == 1 and printed_errors() == report.set_aside_text(parts.set_aside).bytes
+      }
+  }
+
   lines = [
     Line { place: Place { list_name: "word", line_number: 1 }, text: word.trim() },
     Line { place: Place { list_name: "word", line_number: 2 }, text: other.trim() },
@@ -155,6 +180,12 @@ fn explain(word: Str, other: Str, order: ToneOrder) -> u8 {
 }
 
 fn run(options: Options) -> u8 {
+  claim before sort(files, sort_options, order) {
+    identical(options.command, :sort(files, sort_options)) and order == options.tones
+  }
+
+  claim before explain(_, _, order) { order == options.tones }
+
   match options.command {
     :sort(files, sort_options) => sort(files, sort_options, options.tones)
     :explain(word, other) => explain(word.text(), other.text(), options.tones)
