@@ -1,0 +1,62 @@
+#!/usr/bin/env python3
+"""Tries every character of Unicode, and every short run of the awkward ones, on the built program.
+
+The proofs start from what Python's decomposition returns. This starts from what a contributor typed.
+"""
+import itertools
+import os
+import re
+import subprocess
+import sys
+import unicodedata
+
+TONE = "[\u0300\u0304\u0301]"
+LETTER = f"(?:[eo]\u0323?{TONE}?|[aiumn]{TONE}?|s\u0323?|[bdfghjklprtwy])"
+HEADWORD = re.compile(f"[ -]*{LETTER}(?:[ -]|{LETTER})*", re.ASCII | re.IGNORECASE)
+AWKWARD = "gbEsn -\u00e9\u1ecd\u0323\u0329\u0300\u0304\u0341"
+
+
+def printed(typed):
+    """Returns the word as the list should have it, or None if it should be set aside."""
+    spelling = unicodedata.normalize("NFD", typed.replace("\u0329", "\u0323"))
+    return unicodedata.normalize("NFC", spelling) if HEADWORD.fullmatch(spelling) else None
+
+
+def sort(lines, *options):
+    result = subprocess.run(
+        [os.environ["PROGRAM"], "sort", *options], input="\n".join(lines).encode(), capture_output=True
+    )
+    stdout, stderr = (stream.decode().split("\n")[:-1] for stream in (result.stdout, result.stderr))
+    return result.returncode, stdout, stderr
+
+
+def check(lines):
+    trimmed = (line.strip(" \t\r\f") for line in lines)
+    expected = [(number, printed(text)) for number, text in enumerate(trimmed, 1) if text]
+
+    exit_code, rows, errors = sort(lines, "--sources")
+    assert exit_code == 1, errors[-1:]
+    *set_aside, counts = errors
+    entries = [row.split("\t-:") for row in rows]
+    fates = [(int(number), word) for word, *numbers in entries for number in numbers]
+    fates += [(int(message.split(":")[1]), None) for message in set_aside]
+    for got, wanted in itertools.zip_longest(sorted(fates, key=lambda fate: fate[0]), expected):
+        assert got == wanted, f"expected {wanted!a}, but got {got!a}"
+
+    words = [word for word, *_ in entries]
+    assert len(set(words)) == len(words), "a word is listed twice"
+    merged = len(expected) - len(words) - len(set_aside)
+    assert counts == f"{len(expected)} read: {len(words)} listed, {merged} merged, {len(set_aside)} set aside"
+
+    # Editors will merge the next contributions into this list, so it has to read back as itself.
+    assert sort(reversed(words))[:2] == (0, words)
+
+
+# This leaves out the code points that are unassigned, private or surrogates.
+characters = [
+    char
+    for char in map(chr, range(sys.maxunicode + 1))
+    if char != "\n" and unicodedata.category(char) not in ("Cn", "Co", "Cs")
+]
+check([f"{before}{char}" for char in characters for before in ("", "e")])
+check(["".join(run) for size in range(5) for run in itertools.product(AWKWARD, repeat=size)])
