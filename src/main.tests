@@ -1,4 +1,5 @@
 // These tests run the real main, and the real Python, on a simulated machine.
+import glue
 import server/scenarios { CommandResult, run_command, start_command }
 import ./normalizer { Normalizer }
 
@@ -76,6 +77,34 @@ test "there's no list if normalizing a second time changes a word" with scenario
     expect run_command("sort", input: "a\n\nil\u{e9}") == CommandResult {
       exit_code: 3,
       stderr: "headwords: -:3: \"il\u{e9}\" changed when it was normalized again\n",
+    }
+  })
+}
+
+test "neither command has a result if Python fails, on either pass" with scenarios {
+  is_second_pass = each(false, true)
+  if is_second_pass { Normalizer.decompose.answer_next(["a", "b"]) }
+  reason = if each(true, false) {
+    Normalizer.decompose.answer_next(glue.LibraryError { message: "MemoryError" })
+    "Python failed: MemoryError"
+  } else {
+    Normalizer.decompose.answer_next(["a"])
+    "Python didn't return one word for each that it was given"
+  }
+
+  with_tool(() => {
+    expect run_command(each("sort", "explain a b"), input: "a\nb")
+      == CommandResult { exit_code: 3, stderr: "headwords: {reason}\n" }
+  })
+}
+
+test "a file's name can't add a line or a source" with scenarios {
+  scenarios.run(main, autostart: false, files: [("a\tb\nd", "ba\nx")], () => {
+    expect run_command("sort --sources 'a\tb\nd'") == CommandResult {
+      exit_code: 1,
+      stdout: "ba\ta\u{fffd}b\u{fffd}d:1\n",
+      stderr: "a\u{fffd}b\u{fffd}d:2: \"x\" is set aside: unfamiliar character x (U+0078)\n"
+        + "2 read: 1 listed, 0 merged, 1 set aside\n",
     }
   })
 }
