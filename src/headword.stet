@@ -56,6 +56,8 @@ pub fn Headword.parse(decomposed: Str) -> Headword {
   spec var done: [Int] = []
   for char in spelling.chars {
     invariant done + utf8_chars(_rest) == utf8_chars(spelling)
+
+    // What has been read is just what the characters so far would be as a word of their own.
     invariant reading.is_of(done) and Int(previous) == (done.last() else ' ')
 
     proof orthography.misfit_spoils_word(done, Int(char), utf8_chars(spelling))
@@ -66,7 +68,6 @@ pub fn Headword.parse(decomposed: Str) -> Headword {
 
   Reading { letters, tones, layout, capitals } = take reading
   proof orthography.has_letters_unless_only_gaps(done)
-  prove done == standard_chars(decomposed)
   if letters.is_empty() { fail Problem.no_letters }
   Headword { spelling, letters, tones, layout, capitals }
 }

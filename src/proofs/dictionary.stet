@@ -13,11 +13,8 @@ proof fn order_is_unique(a: [Headword], b: [Headword], order: ToneOrder) {
   require every word in a { b.has(word) }, every word in b { a.has(word) }
   claim a == b
 
-  if a.size > 0 { prove b.has(a[0]) }
   if b.size > 0 {
-    prove a.has(b[0])
     comparison.order_is_one_way(a[0], b[0], order)
-    prove a[0] == b[0]
     order_is_unique(a[1..], b[1..], order)
   }
 }
@@ -33,13 +30,6 @@ proof fn sources_add_up(entries: [Entry], found: [Occurrence]) {
   if entries.last() is some(last) {
     others = entries[..entries.size - 1]
     sources_add_up(others, found)
-    prove not lists(others, last.word)
-    prove every one in found {
-      lists(entries, one.word) == (lists(others, one.word) or one.word == last.word)
-    }
-
-    prove found.count(one => lists(entries, one.word))
-      == found.count(one => lists(others, one.word)) + found.count(one => one.word == last.word)
   }
 }
 

@@ -10,11 +10,9 @@ pub proof fn only_macrons_are_left(a: Str, b: Str) {
   b_chars = utf8_chars(b)
   reading_loses_only_macrons(a_chars, b_chars)
   if a < b {
-    utf8_back(a, b)
     at = first_difference(a_chars, b_chars)
     macron_meets_ascii(a_chars, b_chars, at)
     if a_chars.get(at) == '\u{304}' { ascii_sorts_before_macron(b, a, at) }
-    prove first_differ_at(b_chars, a_chars, at) and b_chars.get(at) == '\u{304}'
   }
 }
 
@@ -37,24 +35,18 @@ proof fn reading_loses_only_macrons(a: [Int], b: [Int]) {
     macron_changes_nothing(a)
     reading_loses_only_macrons(a[..a.size - 1], b)
   } else if b.last() == '\u{304}' {
-    macron_changes_nothing(b)
+    macron_changes_nothing(b)  // This mirrors the case above.
     reading_loses_only_macrons(a, b[..b.size - 1])
-  } else {
-    reading_shows_last_char(a)
-    reading_shows_last_char(b)
-    if a.size > 0 or b.size > 0 {
-      last_chars_match(a, b)
-      starts_read_alike(a, b)
-      reading_loses_only_macrons(a[..a.size - 1], b[..b.size - 1])
-    }
+  } else if a.size > 0 or b.size > 0 {
+    last_chars_match(a, b)
+    starts_read_alike(a, b)
+    reading_loses_only_macrons(a[..a.size - 1], b[..b.size - 1])
   }
 }
 
 proof fn macron_changes_nothing(chars: [Int]) {
   require is_well_formed(chars), chars.last() == '\u{304}'
   claim read_alike(chars[..chars.size - 1], chars)
-
-  reading_shows_last_char(chars[..chars.size - 1])
 }
 
 proof fn last_chars_match(a: [Int], b: [Int]) {
@@ -132,8 +124,6 @@ proof fn macron_meets_ascii(a: [Int], b: [Int], at: Int) {
   prove without_macrons(a[at..]) == without_macrons(b[at..])
 
   first_char_is_kept(a[at..])
-  first_char_is_kept(b[at..])
-  if at < a.size { first_char_is_kept(a[at + 1..]) }
   if at + 1 < a.size { start_is_well_formed(a, at + 2) }
 }
 

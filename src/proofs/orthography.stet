@@ -9,10 +9,6 @@ pub proof fn misfit_spoils_word(before: [Int], char: Int, chars: [Int]) {
       if names(problem, char) { has_problem(chars, problem) }
     }
   }
-
-  start_is_well_formed(chars, before.size + 1)
-  prove chars[..before.size + 1] == before + [char]
-  prove chars[..before.size] == before and chars[before.size] == char
 }
 
 proof fn start_is_well_formed(chars: [Int], size: Int) {
@@ -36,7 +32,6 @@ pub proof fn stranger_spoils_word(decomposed: Str) {
 
   utf8_chars_replaced(decomposed, "\u{329}", "\u{323}", code => is_stranger(code))
   if has_stranger(decomposed) {
-    prove utf8_chars(decomposed).filter(code => is_stranger(code)).size > 0
     prove any char in standard_chars(decomposed) { is_stranger(char) }
   }
 }
