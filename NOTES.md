@@ -17,11 +17,15 @@
 4. Nothing silently disappears. Each headword is in the list, or set aside with its line number.
 5. An explanation never disagrees with the list.
 6. No word is sorted unless normalizing it a second time changed nothing.
+7. A well-formed word is always listed, and a word with an unfamiliar character never is.
+8. Two different entries never print as the same text.
 
 ## Other rules
 - A g and a b with a hyphen or a space between them are two letters.
 - A macron is kept, so n̄ and n are two headwords, though both have the mid tone.
 - Spaces and tabs around a headword are dropped. Spaces inside it are kept as they were typed.
 - Only the keyboard's space (U+0020) and hyphen (U+002D) are familiar. Their lookalikes are set aside.
+- A character is judged by what it decomposes to, so the Kelvin sign (U+212A) is a K.
+- A line with several faults is set aside for the first one in its decomposed text.
 - A list may have LF or CR LF line ends, and may begin with a byte-order mark. Blank lines hold no
   headword, but they count in line numbers.

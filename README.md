@@ -50,20 +50,37 @@ Each step counts only if all those above it tie, and within a step the leftmost 
 Words are merged only if they tie on all five. NOTES.md has the finer points, and the open questions.
 
 ## What's proved, checked and tested
-**Proved,** for whatever decomposed text Python returns:
-- Two lines are merged only if that text is identical, counting both kinds of underdot as one. So
-  words whose tone marks differ there are never merged. No word is listed twice.
-- Each line that's read is either set aside with its number, or is a source of its word's entry.
-- Entries are in order of their letters, and only then of their tones, ranked as the editors chose.
-  Different words never tie, so the order of the input can't affect the order of the list.
-- `explain` picks the same word to go first as `sort` does, and the difference in letters, tones,
-  hyphens or spaces that it picks is the one that decides.
+**Proved,** for any input and whatever decomposed text Python returns, when a command runs to its end
+(exit code 0 or 1):
+- **Reading.** `sort` reads each file once, and keeps every line that isn't blank, with its number.
+- **Setting aside.** A line is listed if its decomposed text is a well-formed Yoruba word, and is
+  otherwise set aside for the first thing that's wrong with it. Text with an unfamiliar character is
+  never listed. src/orthography.stet says what's well formed, apart from the code.
+- **Letters and tones.** A word's letters, tones, hyphens, spaces and capitals are the ones in that
+  text, with gb, ẹ, ọ and ṣ as letters of their own.
+- **Merging.** Two lines are merged just when that text is identical, counting both kinds of underdot
+  as one. So words whose tone marks differ there are never merged.
+- **Order.** The list follows all five steps above, with the tones ranked as the editors chose. The
+  same words give the same order, whichever files they came in, in what order and how often.
+- **Printing.** `sort` prints each entry once, in that order, and two different entries never print as
+  the same text. Before that, it reports each line that's set aside, with its file and number, and
+  the four true counts. Its result is 0 just when nothing was set aside.
+- **Explaining.** `explain` names first the word that `sort` lists first. The reason that it picks is
+  the step that decides, and is true of the two words in that order.
 
 **Checked on every run:** Python returns one word for each that it's given, and normalizing them a
-second time changes nothing. It's proved that decomposing can't succeed without that check.
+second time changes nothing. It's proved that no command can use a word without that check.
 
-**Only tested:** that Python decomposes correctly, so that each way of typing a word gives the same
-text; finding the letters and tones in that text, and which lines to set aside; the alphabet itself;
-ties on capitals and macrons; reading and numbering lines; and all wording and printing.
-test/large.py compares the built program with a plain model on 200,000 lines. A million lines took
-about 3 seconds and 800 MB.
+**Only tested,** since the proofs stop here:
+- That Python decomposes each line correctly, so that each way of typing a word gives the same text
+  and no character is lost. A wrong answer that stayed the same a second time would pass the check.
+- The order of the alphabet itself. The proofs take it from the table in src/alphabet.stet.
+- Putting a reason into English: what follows "is set aside:" and "comes before …:", including the
+  letters and positions named there, and what `explain` says of two words that are the same.
+- That precomposing a word puts no tab or line break in it, so that a list reads back as itself.
+- Reading the command line, including `--tones`, and exiting with the command's result.
+- That good input does run to the end, and the messages and exit codes when a run stops early.
+
+test/large.py compares the built program with a plain model on 200,000 lines. test/spellings.py does
+so on every character that Python's Unicode defines, and on every short run of awkward letters and
+marks. A million lines took 3 to 4 seconds and 800 MB.
