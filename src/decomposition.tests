@@ -1,3 +1,4 @@
+import random
 import unicode
 
 test "every way to type a dotted letter with a tone decomposes alike" {
@@ -27,6 +28,21 @@ test "Python agrees with Stet's own tables on Latin letters and their marks" {
   }
 
   expect decompose(texts) == texts.map(text => unicode.nfd(text))
+}
+
+// The glue sorts the marks in a long run itself. Marks of one class have to stay as they were
+// typed.
+test "Python agrees with Stet's own tables on runs of any length" (seed: u64) {
+  letters = "\u{e9}\u{1ecd}\u{1ec7}\u{212a}\u{d55c}\u{34f}"
+  marks = "\u{300}\u{301}\u{304}\u{323}\u{329}\u{334}\u{341}\u{344}\u{345}\u{f71}\u{f73}"
+  chars = (letters + marks).char_list()
+  var rng = random.new(seed), text = ""
+  for letter in ["", "e", "o"] {
+    text.add(letter)
+    for _ in 0..rng.below(200) { text.push_char(chars[rng.below(chars.size)]) }
+  }
+
+  expect decompose([text]) == [unicode.nfd(text)]
 }
 
 // `answer_next` stands in for a Python that has gone wrong.
