@@ -38,6 +38,13 @@ expect_text err '3 read: 2 listed, 0 merged, 1 set aside'
 expect_exit 2 "$PROGRAM" sort missing
 expect_text err 'no such file or folder'
 
+# Both commands give the same reason for a word that isn't UTF-8, such as ilé in Latin-1.
+printf 'il\351' > latin1
+expect_exit 1 "$PROGRAM" sort latin1
+expect_text err "wasn't saved as UTF-8"
+expect_exit 1 "$PROGRAM" explain "$(cat latin1)" ba
+expect_text err "wasn't saved as UTF-8"
+
 # Losing the list, or the account of what it leaves out, is a failure.
 if [ -w /dev/full ]; then
   expect_exit 3 sh -c '"$PROGRAM" sort second > /dev/full'
