@@ -148,10 +148,12 @@ fn sort(files: [cli.FileOrDash], options: SortOptions, order: ToneOrder) -> u8 {
   if sifted.set_aside.is_empty() { 0 } else { needs_editor }
 }
 
-fn explain(word: Str, other: Str, order: ToneOrder) -> u8 {
+fn explain(word: [u8], other: [u8], order: ToneOrder) -> u8 {
   // It explains the two words that it was given, in the editors' tone order, or says why it can't.
   claim before decompose(asked) {
-    asked is [first, second] and first.text == word.trim() and second.text == other.trim()
+    asked is [first, second]
+      and first.text == word.trim().utf8_lossy()
+      and second.text == other.trim().utf8_lossy()
   }
 
   claim if succeeds {
@@ -165,8 +167,8 @@ fn explain(word: Str, other: Str, order: ToneOrder) -> u8 {
   }
 
   lines = [
-    Line { place: Place { list_name: "word", line_number: 1 }, text: word.trim() },
-    Line { place: Place { list_name: "word", line_number: 2 }, text: other.trim() },
+    Line { place: Place { list_name: "word", line_number: 1 }, text: word.trim().utf8_lossy() },
+    Line { place: Place { list_name: "word", line_number: 2 }, text: other.trim().utf8_lossy() },
   ]
 
   sifted = word_list.sift(lines, decompose(lines))
@@ -179,6 +181,9 @@ fn explain(word: Str, other: Str, order: ToneOrder) -> u8 {
   0
 }
 
+// An argument's text has private characters in place of any bytes that aren't UTF-8.
+fn as_typed(argument: cli.AnyText) -> List<u8> { system.raw_name_bytes(argument.text()) }
+
 fn run(options: Options) -> u8 {
   claim before sort(files, sort_options, order) {
     identical(options.command, :sort(files, sort_options)) and order == options.tones
@@ -188,7 +193,7 @@ fn run(options: Options) -> u8 {
 
   match options.command {
     :sort(files, sort_options) => sort(files, sort_options, options.tones)
-    :explain(word, other) => explain(word.text(), other.text(), options.tones)
+    :explain(word, other) => explain(as_typed(word), as_typed(other), options.tones)
   }
 }
 
