@@ -1,5 +1,5 @@
 // Finds the reason why one headword comes before another.
-import ./headword { Headword }
+import ./headword { Headword, Slot }
 import ./orthography { has_macron_first, without_macrons }
 import ./sort_key { SortKey }
 import ./tone_order { ToneOrder }
@@ -98,7 +98,7 @@ spec fn is_reason(reason: Reason, a: Headword, b: Headword, order: ToneOrder) ->
     :layout(at) => a.letters == b.letters
       and a.tones == b.tones
       and agree_before(a.layout, b.layout, at)
-      and (at == a.layout.size or Int(a.layout[at]) < Int(b.layout[at]))
+      and (at == a.layout.size or is_slot_before(a.layout[at], b.layout[at]))
     :capitals => a.letters == b.letters
       and a.tones == b.tones
       and a.layout == b.layout
@@ -110,6 +110,11 @@ spec fn is_reason(reason: Reason, a: Headword, b: Headword, order: ToneOrder) ->
       and without_macrons(a.chars()) == without_macrons(b.chars())
       and has_macron_first(b.chars(), a.chars())
   }
+}
+
+// Solid, then spaced, then hyphenated. This doesn't use the order of Slot's cases, as the keys do.
+spec fn is_slot_before(a: Slot, b: Slot) -> Bool {
+  (a, b) is (:letter, :space) | (:letter, :hyphen) | (:space, :hyphen)
 }
 
 // True if, where the two first differ, `capitals` has a capital and `others` has a small letter.
