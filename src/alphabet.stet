@@ -29,6 +29,10 @@ pub table Letter | text: Str | takes_tone: Bool = false {
   y              | "y"
 }
 
+// The claims about dictionary order compare these positions, so this ties them to the alphabet.
+claim Letter.all.map(letter => letter.name).join(" ")
+  == "a b d e e_dot f g gb h i j k l m n o o_dot p r s s_dot t u w y"
+
 // Returns the letter that a small or capital character is by itself, with no marks.
 pub fn Letter.of_char(char: Char) -> Letter? { Letter.from_name("{char.lower_ascii()}") }
 
