@@ -29,13 +29,17 @@ A list is a UTF-8 file with one headword on each line. With no file, `sort` read
 - `--tones` sets the order of the tones for either command. The default is `low,mid,high`.
 - `sort --sources` follows each word with every file and line that had it, separated by tabs.
 - Words are printed precomposed (NFC). What's set aside, and the counts, go to standard error.
+- Save the list under a new name. In `sort list.txt new.txt > list.txt`, the shell empties list.txt
+  before it's read, and its words are lost.
+- To explain a word that looks like an option, put `--` first, as in `explain -- -h ha`.
 
 | Exit code | Meaning |
 |-|-|
 | 0 | Every headword has its place. |
 | 1 | Some were set aside: for an unfamiliar character, a mark on the wrong letter, two dots or two tones on one letter, or having no letters. The rest are listed. |
-| 2 | An option was wrong, or a file couldn't be read. There's no list. |
+| 2 | An option was wrong, a file couldn't be read, or Python couldn't start. There's no list. |
 | 3 | Python's answer failed its check, or the output couldn't be written. |
+| 101 | Python was killed or crashed. There's no list. |
 
 ## The order
 Each step counts only if all those above it tie, and within a step the leftmost difference decides.
@@ -74,7 +78,6 @@ second time changes nothing. It's proved that no command can use a word without 
 **Only tested,** since the proofs stop here:
 - That Python decomposes each line correctly, so that each way of typing a word gives the same text
   and no character is lost. A wrong answer that stayed the same a second time would pass the check.
-- The order of the alphabet itself. The proofs take it from the table in src/alphabet.stet.
 - Putting a reason into English: what follows "is set aside:" and "comes before …:", including the
   letters and positions named there, and what `explain` says of two words that are the same.
 - That precomposing a word puts no tab or line break in it, so that a list reads back as itself.
@@ -83,4 +86,5 @@ second time changes nothing. It's proved that no command can use a word without 
 
 test/large.py compares the built program with a plain model on 200,000 lines. test/spellings.py does
 so on every character that Python's Unicode defines, and on every short run of awkward letters and
-marks. A million lines took 3 to 4 seconds and 800 MB.
+marks. test/long_lines.py checks that no kind of very long line holds up a run. A million lines
+took 3 to 4 seconds and 800 MB.
