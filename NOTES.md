@@ -1,37 +1,30 @@
 # Notes
 
 ## Open questions about the spec
-- **Is the vertical line below (e̩, U+0329) an underdot?** It's the older way to print the same three
-  letters, and some keyboards type it. So it's read as the dot, merged with it, and printed as it.
-- **Which tones are there?** Low (grave), mid (no mark, or a macron) and high (acute). The caron,
-  circumflex and tilde of some older spellings are set aside, as is the apostrophe of an elision.
-- **What if the editors choose no tone order?** It's low, mid, high.
-- **What if normalizing a second time does change a word?** Then Python can't be trusted with the
-  others either, so the run stops, names the line and prints no list.
-- **Should Python's answer be checked further?** The spec's check passes a wrong answer that stays
-  the same a second time: a Python that turned grave accents into acute ones would merge bà with bá.
-  The tests try the bundled Python on every character. Each run could also compare it with Stet's
-  own Unicode tables, but the two may differ on new characters, and Python would add little.
-- **Should `sort` refuse to print to one of its own lists?** `sort list.txt new.txt > list.txt` loses
-  list.txt's words with no warning, since the shell empties it first. Refusing would tell the editor,
-  but too late, and would stop a harmless rerun of `sort *.txt > list.txt`. An option that names the
-  output file could do it safely.
-- **Should other kinds of text file be read?** The lines of a UTF-16 list are set aside, and a list
-  with CR alone for its line ends is set aside as one line. If lists are joined with `cat`, a
-  byte-order mark in the middle sets aside the word after it.
+None.
 
 ## Rules that must always hold
 1. Words are in the order of the Yoruba alphabet, where gb, ẹ, ọ and ṣ are letters of their own.
    Tones count only when the letters tie, and then in the order that the editors chose.
-2. Words that differ only in tone are never merged as duplicates.
-3. A word lands in the same place however its marks were typed, and whichever list it came in.
+2. Words that differ in tone or number are never merged, even with the same gloss.
+3. A word lands in the same place however its marks and number were typed, whichever list it came
+   in, and whatever its glosses are.
 4. Nothing silently disappears. Each headword is in the list, or set aside with its line number.
 5. An explanation never disagrees with the list.
-6. No word is sorted unless normalizing it a second time changed nothing.
-7. A well-formed word is always listed, and a word with an unfamiliar character never is.
+6. No word or gloss is listed unless normalizing it a second time changed nothing.
+7. A well-formed word is always listed, unless its gloss sets its line aside. A word with an
+   unfamiliar character never is. Digits are unfamiliar, except in a homograph number.
 8. Two different entries never print as the same text.
+9. With `--glosses`, every gloss is printed beside the very word and number that it came with, or
+   its line is set aside.
+10. A list printed without `--sources`, and sorted again with the same options, comes back unchanged.
 
 ## Other rules
+- In a headword, the vertical line below (e̩, U+0329) is the underdot, and is printed as it.
+- The tones are low (grave), mid (no mark, or a macron) and high (acute). A caron, a circumflex, a
+  tilde or an apostrophe in a headword sets it aside.
+- If normalizing a second time changes a word or a gloss, the run stops, names the line and prints no
+  list. Python's answer is checked no further.
 - A g and a b with a hyphen or a space between them are two letters.
 - A macron is kept, so n̄ and n are two headwords, though both have the mid tone.
 - Spaces, tabs, page breaks (form feeds) and CRs around a headword are dropped, and a line with
@@ -42,3 +35,26 @@
 - A word that isn't UTF-8 is set aside, by either command. No word is set aside for its length.
 - A list may have LF or CR LF line ends, and may begin with a byte-order mark. Blank lines hold no
   headword, but they count in line numbers.
+- UTF-16 lists, and lists with CR alone for their line ends, aren't read: their lines are set aside.
+  So is a word after a byte-order mark in the middle of a list.
+
+### Homograph numbers
+- A headword may end in a number from 1 to 99, with no leading zero, directly after its last letter
+  and that letter's marks. Its digits are all plain or all superscript, and it prints in superscript.
+- The number is the sixth step of the order, after macrons: unnumbered first, then by value.
+- Digits that make no such number are unfamiliar, and the first of them is named.
+
+### Glosses
+- With `sort --glosses`, a line that isn't blank is cut at its first tab. If there's no headword
+  before the tab, the line is set aside: "it has no letters".
+- The gloss is the rest, with any further tabs, less the spaces (U+0020) at its start and the spaces,
+  tabs, page breaks and CRs at its end. If nothing is left, or there's no tab, the line is bare.
+- A gloss is printed precomposed, and nothing else in it changes, so U+0329 stays. Two glosses are
+  the same just when they print the same.
+- A gloss that isn't UTF-8, or has U+FFFD or a control character other than a tab, sets its line
+  aside. The control characters are U+0000 to U+001F and U+007F to U+009F, so the joiners and
+  direction marks that some scripts need are kept. A fault in the headword is reported first.
+- The report quotes the whole line, with the blanks at its ends. As in any report, a tab shows as �.
+- Each different gloss of a word gets a line, in the order in which they were first read. A word's
+  bare lines merge into its first gloss, and it prints alone if it has none.
+- "Listed" counts the lines that are printed.
