@@ -36,6 +36,8 @@ claim Letter.all.map(letter => letter.name).join(" ")
 // Returns the letter that a small or capital character is by itself, with no marks.
 pub fn Letter.of_char(char: Char) -> Letter? { Letter.from_name("{char.lower_ascii()}") }
 
+pub const dot_below = '\u{323}'
+
 pub table Letter.with_dot(self) -> Letter? {
   :e   => :e_dot
   :o   => :o_dot

@@ -1,7 +1,7 @@
 // Reads decomposed text, in which each mark follows its letter, as a Yoruba headword.
 import unicode
 import unicode/forms
-import ./alphabet { Letter, Tone }
+import ./alphabet { Letter, Tone, dot_below }
 import ./orthography {
   capitals_in, has_problem, is_headword, is_well_formed, layout_of, letters_in, standard_chars,
   tones_in,
@@ -40,8 +40,6 @@ type Reading {
 
 // Why an editor has to look at a line.
 pub type Problem = unfamiliar(Char) | misplaced_mark(Char) | no_letters
-
-const dot_below = '\u{323}'
 
 pub fn Headword.parse(decomposed: Str) -> Headword {
   // No mark is lost, so two texts only give the same Headword if they have the same marks.

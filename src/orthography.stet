@@ -173,3 +173,62 @@ pub spec fn plain_letter(char: Int) -> Letter? {
     else => none
   }
 }
+
+// The homograph number that the text ends in. It comes straight after a letter or a mark, and has
+// one digit, or two of the same kind. The first isn't a zero.
+pub spec fn number_in(chars: [Int]) -> Int? {
+  match chars {
+    [.., before, only] if can_take_number(before) and digit_value(only) is some(value) => if value
+        > 0 {
+      value
+    } else {
+      none
+    }
+    [.., before, first, second] if can_take_number(before) => {
+      tens = try digit_value(first)
+      ones = try digit_value(second)
+      is_one_kind = (first is '0'..='9') == (second is '0'..='9')
+      if tens > 0 and is_one_kind { tens * 10 + ones } else { none }
+    }
+    else => none
+  }
+}
+
+spec fn can_take_number(char: Int) -> Bool { plain_letter(char) is not none or is_mark(char) }
+
+pub spec fn without_number(chars: [Int]) -> [Int] {
+  number = number_in(chars) else return chars
+  chars[..chars.size - if number < 10 { 1 } else { 2 }]
+}
+
+pub spec fn digit_value(char: Int) -> Int? {
+  match char {
+    '0' | '⁰' => 0
+    '1' | '¹' => 1
+    '2' | '²' => 2
+    '3' | '³' => 3
+    '4' | '⁴' => 4
+    '5' | '⁵' => 5
+    '6' | '⁶' => 6
+    '7' | '⁷' => 7
+    '8' | '⁸' => 8
+    '9' | '⁹' => 9
+    else => none
+  }
+}
+
+pub spec fn superscript_of(number: Int?) -> [Int] {
+  value = number else return []
+  ones = superscript_digit(value % 10)
+  if value < 10 { [ones] } else { [superscript_digit(value / 10), ones] }
+}
+
+// Three of these are in Latin-1, and the others are in order from U+2070.
+spec fn superscript_digit(value: Int) -> Int {
+  match value {
+    1 => 0xb9
+    2 => 0xb2
+    3 => 0xb3
+    else => 0x2070 + value
+  }
+}
