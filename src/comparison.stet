@@ -5,7 +5,7 @@ import ./sort_key { SortKey }
 import ./tone_order { ToneOrder }
 
 // What decides between two words, and at which index of their letters or their layout.
-pub type Reason = letter(Size) | tone(Size) | layout(Size) | capitals | macron
+pub type Reason = letter(Size) | tone(Size) | layout(Size) | capitals | macron | number
 
 pub data Comparison { earlier: Headword, later: Headword, reason: Reason }
 
@@ -53,6 +53,8 @@ fn reason_for(earlier: Headword, later: Headword, order: ToneOrder) -> Reason {
 
     return :capitals
   }
+
+  if a.spelling == b.spelling { return :number }
 
   proof orthography.only_macrons_are_left(earlier.spelling, later.spelling)
   :macron
@@ -109,12 +111,20 @@ spec fn is_reason(reason: Reason, a: Headword, b: Headword, order: ToneOrder) ->
       and a.capitals == b.capitals
       and without_macrons(a.chars()) == without_macrons(b.chars())
       and has_macron_first(b.chars(), a.chars())
+    :number => a.spelling == b.spelling and is_number_before(a.number, b.number)
   }
 }
 
 // Solid, then spaced, then hyphenated. This doesn't use the order of Slot's cases, as the keys do.
 spec fn is_slot_before(a: Slot, b: Slot) -> Bool {
   (a, b) is (:letter, :space) | (:letter, :hyphen) | (:space, :hyphen)
+}
+
+// Unnumbered first, and then by value.
+spec fn is_number_before(a: Int?, b: Int?) -> Bool {
+  later = b else return false
+  earlier = a else return true
+  earlier < later
 }
 
 // True if, where the two first differ, `capitals` has a capital and `others` has a small letter.

@@ -22,6 +22,10 @@ test reason {
   "n̄kọ", "Nkọ"   => :capitals
   "nkọ̄", "n̄kọ"   => :macron
   "ọ", "ọ̄"       => :macron
+  "ọ2", "ọ̄1"     => :macron
+  "ọ2", "Ọ1"     => :capitals
+  "ọ", "ọ1"      => :number
+  "ọ²", "ọ10"    => :number
 }
 
 expect compare(word("il\u{e9}"), word("ile\u{301}"), low_mid_high) is none

@@ -27,7 +27,15 @@ fn reason_text(found: Comparison, order: ToneOrder) -> Text {
       + "{slot_text(a.layout.get(at))} is before {slot_text(b.layout.get(at))}"
     :capitals => "the letters and tones tie, and a small letter is before a capital"
     :macron => "the letters and tones tie, and an unmarked mid tone is before a macron"
+    :number => "the words tie, and " + numbers_text(a.number, b.number)
   }
+}
+
+fn numbers_text(earlier: Int?, later: Int?) -> Text {
+  (some(low), some(high)) =
+    (earlier, later) else return "an unnumbered word is before a numbered one"
+
+  "number {low} is before number {high}"
 }
 
 table slot_text(slot: Slot?) -> Str {

@@ -2,16 +2,17 @@
 import unicode
 import unicode/forms
 import ./alphabet { Letter, Tone, dot_below }
+import ./homograph
 import ./orthography {
-  capitals_in, has_problem, is_headword, is_well_formed, layout_of, letters_in, standard_chars,
-  tones_in,
+  capitals_in, has_problem, is_headword, is_well_formed, layout_of, letters_in, number_in,
+  standard_chars, superscript_of, tones_in, word_chars,
 }
 
 // What fills one place in a headword. The cases are in the order in which they break ties.
 pub type Slot = letter | space | hyphen
 
 pub type Headword {
-  // Decomposed, and with one kind of underdot. All the other fields are read from it.
+  // Decomposed, with one kind of underdot and no number. The four lists are read from it.
   pub readonly spelling: Text,
   pub readonly letters: List<Letter>,
   // One for each letter. A letter with no tone mark counts as mid.
@@ -19,6 +20,7 @@ pub type Headword {
   pub readonly layout: List<Slot>,
   // One for each character that can be a capital, so gb has two.
   pub readonly capitals: List<Bool>,
+  pub readonly number: homograph.Number?,
 }
   claim @tones.size == @letters.size
   claim is_headword(@chars())
@@ -42,14 +44,15 @@ type Reading {
 pub type Problem = unfamiliar(Char) | misplaced_mark(Char) | no_letters
 
 pub fn Headword.parse(decomposed: Str) -> Headword {
-  // No mark is lost, so two texts only give the same Headword if they have the same marks.
+  // No mark is lost, so two texts only give the same Headword with the same marks and number.
   claim if succeeds { result.is_spelled(decomposed) }
 
   // Every well-formed word is accepted, and nothing else is. A refusal gives the true reason.
-  claim succeeds == is_headword(standard_chars(decomposed))
-  claim if fails problem { has_problem(standard_chars(decomposed), problem) }
+  claim succeeds == is_headword(word_chars(decomposed))
+  claim if fails problem { has_problem(word_chars(decomposed), problem) }
 
-  spelling = with_standard_dots(decomposed)
+  standard = with_standard_dots(decomposed)
+  (spelling, number) = homograph.split(standard)
   var reading = Reading {}, previous = ' '
   spec var done: [Int] = []
   for char in spelling.chars {
@@ -67,7 +70,7 @@ pub fn Headword.parse(decomposed: Str) -> Headword {
   Reading { letters, tones, layout, capitals } = take reading
   proof orthography.has_letters_unless_only_gaps(done)
   if letters.is_empty() { fail Problem.no_letters }
-  Headword { spelling, letters, tones, layout, capitals }
+  Headword { spelling, letters, tones, layout, capitals, number }
 }
 
 spec fn Reading.is_of(self, chars: [Int]) -> Bool {
@@ -80,7 +83,7 @@ spec fn Reading.is_of(self, chars: [Int]) -> Bool {
 
 // This doesn't call `with_standard_dots`, so that a mark dropped there would break the proof.
 pub spec fn Headword.is_spelled(self, decomposed: Str) -> Bool {
-  @spelling == decomposed.replace("\u{329}", "\u{323}")
+  @chars() == word_chars(decomposed) and @number == number_in(standard_chars(decomposed))
 }
 
 // Some keyboards type the underdot as a vertical line below, which Unicode keeps distinct.
@@ -127,12 +130,13 @@ fn Reading.can_take_tone(self, previous: Char) -> Bool {
 
 // The word as it's printed, with its marks precomposed wherever Unicode allows.
 pub fn Headword.text(self) -> Text {
-  claim utf8_chars(result) == forms.normalize_spec(:nfc, @chars())
-  claim forms.normalize_spec(:nfd, utf8_chars(result)) == @chars()
+  claim utf8_chars(result) == forms.normalize_spec(:nfc, @chars() + superscript_of(@number))
+  claim forms.normalize_spec(:nfd, utf8_chars(result)) == @chars() + superscript_of(@number)
 
-  printed = unicode.nfc(@spelling)
-  proof forms.form_matches_spec(:nfc, @spelling)
-  proof orthography.precomposing_can_be_undone(@spelling, printed)
+  numbered = @spelling + homograph.superscript(@number)
+  printed = unicode.nfc(numbered)
+  proof forms.form_matches_spec(:nfc, numbered)
+  proof orthography.precomposing_can_be_undone(numbered, printed)
   printed
 }
 

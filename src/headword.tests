@@ -46,6 +46,18 @@ test "a mark has to be on a letter that can take it, once" {
   ) fails :misplaced_mark('\u{301}')
 }
 
+test "a number is kept apart from the spelling, and prints in superscript" {
+  expect word("ẹ̀rọ12").spelling == word("ẹ̀rọ").spelling
+  expect word(each("ẹ̀rọ12", "ẹ̀ro\u{329}¹²")).text() == "ẹ̀rọ¹²"
+}
+
+test "other digits are unfamiliar, and the first fault is named" {
+  expect word(each("ilé100", "ilé1²", "ilé 12", "ilé-1", "il1é", "1")) fails :unfamiliar('1')
+  expect word("ilé01") fails :unfamiliar('0')
+  expect word("coco1") fails :unfamiliar('c')
+  expect word("ạ1") fails :misplaced_mark('\u{323}')
+}
+
 test "a headword needs a letter" { expect word(each("", "-", "- -")) fails :no_letters }
 
 test "any text is read or refused, with no panic" (chars: List<Char>) {

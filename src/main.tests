@@ -141,3 +141,52 @@ test "explain says why a word has no place in the list" with scenarios {
     }
   })
 }
+
+test "homographs are in order of their numbers, and merge in either kind of digit" with scenarios {
+  with_tool(() => {
+    expect run_command("sort", input: "ọkọ10\nỌkọ\nọkọ²\nọkọ\nọkọ̀3\nọkọ2\nọkọ́1\nọkọ1\nọkọ ilé\n")
+      == CommandResult {
+        stdout: "ọkọ̀³\nọkọ\nọkọ¹\nọkọ²\nọkọ¹⁰\nỌkọ\nọkọ́¹\nọkọ ilé\n",
+        stderr: "9 read: 8 listed, 1 merged, 0 set aside\n",
+      }
+  })
+}
+
+test "digits that aren't a homograph number are set aside, and so is a tab" with scenarios {
+  input = "ilé0\nilé01\nilé100\nilé 2\nilé-2\nilé1²\n7\nil2é\nilé\thouse\nilé99\n"
+  with_tool(() => {
+    expect run_command("sort", input: input) == CommandResult {
+      exit_code: 1,
+      stdout: "ilé⁹⁹\n",
+      stderr: """
+        -:1: "ilé0" is set aside: unfamiliar character 0 (U+0030)
+        -:2: "ilé01" is set aside: unfamiliar character 0 (U+0030)
+        -:3: "ilé100" is set aside: unfamiliar character 1 (U+0031)
+        -:4: "ilé 2" is set aside: unfamiliar character 2 (U+0032)
+        -:5: "ilé-2" is set aside: unfamiliar character 2 (U+0032)
+        -:6: "ilé1²" is set aside: unfamiliar character 1 (U+0031)
+        -:7: "7" is set aside: unfamiliar character 7 (U+0037)
+        -:8: "il2é" is set aside: unfamiliar character 2 (U+0032)
+        -:9: "ilé\u{fffd}house" is set aside: unfamiliar character U+0009
+        10 read: 1 listed, 0 merged, 9 set aside
+
+        """,
+    }
+  })
+}
+
+test "explain compares homograph numbers" with scenarios {
+  with_tool(() => {
+    expect run_command("explain ọkọ10 ọkọ²") == CommandResult {
+      stdout: "ọkọ² comes before ọkọ¹⁰: the words tie, and number 2 is before number 10.\n",
+    }
+
+    expect run_command("explain ẹ̀rọ1 ẹ̀rọ") == CommandResult {
+      stdout: "ẹ̀rọ comes before ẹ̀rọ¹: the words tie, "
+        + "and an unnumbered word is before a numbered one.\n",
+    }
+
+    expect run_command("explain ọkọ2 ọkọ²")
+      == CommandResult { stdout: "Both are ọkọ², so they would be merged.\n" }
+  })
+}

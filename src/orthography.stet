@@ -12,6 +12,9 @@ pub spec fn standard_chars(decomposed: Str) -> [Int] {
   utf8_chars(decomposed.replace("\u{329}", "\u{323}"))
 }
 
+// The same, less any homograph number.
+pub spec fn word_chars(decomposed: Str) -> [Int] { without_number(standard_chars(decomposed)) }
+
 pub spec fn is_headword(chars: [Int]) -> Bool {
   is_well_formed(chars) and any char in chars { plain_letter(char) is not none }
 }
@@ -57,17 +60,18 @@ pub spec fn names(problem: Problem, char: Int) -> Bool {
   }
 }
 
-// True if the text has a character that Yoruba doesn't use. This is written out apart from the
-// rules above, so that loosening one of those would break a proof.
+// True if the text has a character that Yoruba doesn't use, or a digit outside its number. This is
+// written out apart from the rules above, so that loosening one of those would break a proof.
 pub spec fn has_stranger(decomposed: Str) -> Bool {
-  any code in utf8_chars(decomposed) { is_stranger(code) }
+  (any code in utf8_chars(decomposed) { is_stranger(code) })
+    or any code in word_chars(decomposed) { digit_value(code) is not none }
 }
 
 spec fn is_stranger(code: Int) -> Bool {
   match code {
     'c' | 'q' | 'v' | 'x' | 'z' | 'C' | 'Q' | 'V' | 'X' | 'Z' => true
     'a'..='z' | 'A'..='Z' | ' ' | '-' | 0x300 | 0x301 | 0x304 | 0x323 | 0x329 => false
-    else => true
+    else => digit_value(code) is none
   }
 }
 

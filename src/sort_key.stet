@@ -10,6 +10,7 @@ pub data SortKey {
   layout: List<u8>,
   capitals: List<u8>,
   spelling: Text,  // By now only a macron can differ, and its bytes sort after any letter's.
+  number: Int,     // This is 0 for an unnumbered word.
 }
 
 SortKey is Ordered
@@ -21,6 +22,7 @@ pub fn SortKey.of(word: Headword, order: ToneOrder) -> SortKey {
     layout: word.layout.map(slot => u8(Int(slot))),
     capitals: word.capitals.map(is_capital => if is_capital { 1 } else { 0 }),
     spelling: word.spelling,
+    number: word.number else 0,
   }
 }
 

@@ -41,3 +41,9 @@ test "ties go to solid, spaced and hyphenated, then to small letters, then to no
   expect is_ascending(["gba", "gBa", "Gba", "GBa"])
   expect is_ascending(["nkọ", "nkọ̄", "n̄kọ", "Nkọ"])
 }
+
+test "numbers count last: unnumbered first, and then by value" {
+  expect is_ascending([
+    "nkọ", "nkọ1", "nkọ²", "nkọ10", "nkọ99", "nkọ̄", "nkọ̄1", "Nkọ", "n kọ", "nkọ́",
+  ])
+}

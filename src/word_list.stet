@@ -1,7 +1,7 @@
 // Divides the lines of contributors' lists into headwords and those that an editor has to look at.
 import ./dictionary { Occurrence, Place }
 import ./headword { Headword, Problem }
-import ./orthography { has_problem, has_stranger, is_headword, standard_chars }
+import ./orthography { has_problem, has_stranger, is_headword, word_chars }
 
 pub data Line { place: Place, text: Text }
 
@@ -100,7 +100,7 @@ pub spec fn Sifted.is_of(self, lines: [Line], decomposed: [Text]) -> Bool {
 spec fn are_found(found: [Occurrence], lines: [Line], decomposed: [Text], count: Int) -> Bool {
   require count <= lines.size and count <= decomposed.size
 
-  indexes = range_list(0, count).filter(at => is_headword(standard_chars(decomposed[at])))
+  indexes = range_list(0, count).filter(at => is_headword(word_chars(decomposed[at])))
   found.size == indexes.size and every nth, at in indexes {
     found[nth].place == lines[at].place and found[nth].word.is_spelled(decomposed[at])
   }
@@ -110,9 +110,8 @@ spec fn are_found(found: [Occurrence], lines: [Line], decomposed: [Text], count:
 spec fn are_set_aside(asides: [SetAside], lines: [Line], decomposed: [Text], count: Int) -> Bool {
   require count <= lines.size and count <= decomposed.size
 
-  indexes = range_list(0, count).filter(at => not is_headword(standard_chars(decomposed[at])))
+  indexes = range_list(0, count).filter(at => not is_headword(word_chars(decomposed[at])))
   asides.size == indexes.size and every nth, at in indexes {
-    asides[nth].line == lines[at]
-      and has_problem(standard_chars(decomposed[at]), asides[nth].problem)
+    asides[nth].line == lines[at] and has_problem(word_chars(decomposed[at]), asides[nth].problem)
   }
 }

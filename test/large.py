@@ -15,8 +15,10 @@ from collections import namedtuple
 ALPHABET = "a b d e ẹ f g gb h i j k l m n o ọ p r s ṣ t u w y".split()
 TONE_BEARERS = "a e ẹ i o ọ u m n".split()
 TONES = {"\u0300": "low", "": "mid", "\u0304": "mid", "\u0301": "high"}
-STRANGERS = ["c", "'", "7", "\u030c", "\u0435", "\u200b", "\u2028", "\x00", "\U0001f941"]
+STRANGERS = ["c", "'", "07", "700", "7²", " 7", "\u030c", "\u0435", "\u200b", "\u2028", "\x00", "\U0001f941"]
+SUPERSCRIPTS = str.maketrans("0123456789", "⁰¹²³⁴⁵⁶⁷⁸⁹")
 
+Word = namedtuple("Word", "sounds number")
 Sound = namedtuple("Sound", "gap letter is_capital mark")
 rng = random.Random(1)
 
@@ -29,33 +31,35 @@ def make_word(letters):
             gap = "-"  # Otherwise the two would spell gb.
         mark = rng.choice(list(TONES)) if letter in TONE_BEARERS else ""
         word.append(Sound(gap, letter, rng.random() < 0.1, mark))
-    return tuple(word)
+    return Word(tuple(word), rng.choice([None] * 6 + [1, 2, 10, rng.randint(1, 99)]))
 
 
 def typed(word):
     text = ""
-    for gap, letter, is_capital, mark in word:
+    for gap, letter, is_capital, mark in word.sounds:
         base = unicodedata.normalize("NFD", letter.capitalize() if is_capital else letter)
         dot = rng.choice("\u0323\u0329") if "\u0323" in base else ""
         base = base.replace("\u0323", "")
         first, second = rng.sample([dot, mark], 2)
         composed = unicodedata.normalize("NFC", base + first)
         text += gap + rng.choice([base + first, composed]) + second
-    return text
+    digits = str(word.number or "")
+    return text + rng.choice([digits, digits.translate(SUPERSCRIPTS)])
 
 
 def printed(word):
-    parts = (s.gap + (s.letter.capitalize() if s.is_capital else s.letter) + s.mark for s in word)
-    return unicodedata.normalize("NFC", "".join(parts))
+    parts = (s.gap + (s.letter.capitalize() if s.is_capital else s.letter) + s.mark for s in word.sounds)
+    return unicodedata.normalize("NFC", "".join(parts)) + str(word.number or "").translate(SUPERSCRIPTS)
 
 
 def model_key(word, tone_order):
     return (
-        [ALPHABET.index(sound.letter) for sound in word],
-        [tone_order.index(TONES[sound.mark]) for sound in word],
-        [["", " ", "-"].index(sound.gap) for sound in word],
-        [sound.is_capital for sound in word],
-        [sound.mark == "\u0304" for sound in word],
+        [ALPHABET.index(sound.letter) for sound in word.sounds],
+        [tone_order.index(TONES[sound.mark]) for sound in word.sounds],
+        [["", " ", "-"].index(sound.gap) for sound in word.sounds],
+        [sound.is_capital for sound in word.sounds],
+        [sound.mark == "\u0304" for sound in word.sounds],
+        [word.number] if word.number else [],
     )
 
 

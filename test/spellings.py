@@ -12,14 +12,19 @@ import unicodedata
 
 TONE = "[\u0300\u0304\u0301]"
 LETTER = f"(?:[eo]\u0323?{TONE}?|[aiumn]{TONE}?|s\u0323?|[bdfghjklprtwy])"
-HEADWORD = re.compile(f"[ -]*{LETTER}(?:[ -]|{LETTER})*", re.ASCII | re.IGNORECASE)
+NUMBER = "(?<![ -])(?:[1-9][0-9]?|[¹²³⁴-⁹][⁰¹²³⁴-⁹]?)"
+HEADWORD = re.compile(f"[ -]*{LETTER}(?:[ -]|{LETTER})*(?:{NUMBER})?", re.ASCII | re.IGNORECASE)
+SUPERSCRIPTS = str.maketrans("0123456789", "⁰¹²³⁴⁵⁶⁷⁸⁹")
 AWKWARD = "gbEsn -\u00e9\u1ecd\u0323\u0329\u0300\u0304\u0341"
+AWKWARD_FOR_NUMBERS = "e -\u0329\u0301019⁰¹⁹"
 
 
 def printed(typed):
     """Returns the word as the list should have it, or None if it should be set aside."""
     spelling = unicodedata.normalize("NFD", typed.replace("\u0329", "\u0323"))
-    return unicodedata.normalize("NFC", spelling) if HEADWORD.fullmatch(spelling) else None
+    if not HEADWORD.fullmatch(spelling):
+        return None
+    return unicodedata.normalize("NFC", spelling).translate(SUPERSCRIPTS)
 
 
 def sort(lines, *options):
@@ -59,4 +64,5 @@ characters = [
     if char != "\n" and unicodedata.category(char) not in ("Cn", "Co", "Cs")
 ]
 check([f"{before}{char}" for char in characters for before in ("", "e")])
-check(["".join(run) for size in range(5) for run in itertools.product(AWKWARD, repeat=size)])
+for awkward in [AWKWARD, AWKWARD_FOR_NUMBERS]:
+    check(["".join(run) for size in range(5) for run in itertools.product(awkward, repeat=size)])
