@@ -1,0 +1,44 @@
+// Reads decomposed text as the meaning of a headword, which may be in any language.
+import unicode
+import unicode/forms
+import ./headword { Problem }
+
+pub type Gloss {
+  // This is precomposed, so that glosses are the same just when they print the same. Python's text
+  // wouldn't do for that, since it leaves alone the marks that are newer than its Unicode.
+  pub readonly text: Text,
+}
+
+pub fn Gloss.parse(decomposed: Str) -> Gloss {
+  claim if succeeds { result.is_spelled(decomposed) }
+  claim succeeds == is_sound(utf8_chars(decomposed))
+  claim if fails problem { has_problem(utf8_chars(decomposed), problem) }
+
+  for char in decomposed.chars {
+    if char is '\0'..='\u{1f}' | '\u{7f}'..='\u{9f}' | '\u{fffd}' and char != '\t' {
+      fail Problem.unfamiliar(char)
+    }
+  }
+
+  Gloss { text: unicode.nfc(decomposed) }
+}
+
+// Nothing changes in a gloss but for precomposing it.
+pub spec fn Gloss.is_spelled(self, decomposed: Str) -> Bool {
+  utf8_chars(@text) == forms.normalize_spec(:nfc, utf8_chars(decomposed))
+}
+
+// True if the text isn't damaged, and has no control character but the tab.
+pub spec fn is_sound(chars: [Int]) -> Bool {
+  every char in chars {
+    char == '\t' or 0x20 <= char < 0x7f or (char >= 0xa0 and char != 0xfffd)
+  }
+}
+
+// True if the problem names the first character that a gloss can't have.
+pub spec fn has_problem(chars: [Int], problem: Problem) -> Bool {
+  :unfamiliar(char) = problem else return false
+  any at in 0..chars.size {
+    chars[at] == Int(char) and is_sound(chars[..at]) and not is_sound(chars[..at + 1])
+  }
+}
