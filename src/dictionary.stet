@@ -2,22 +2,32 @@
 part proofs/dictionary
 
 import ./comparison { comes_before }
+import ./gloss { Gloss }
 import ./headword { Headword }
 import ./sort_key { SortKey }
 import ./tone_order { ToneOrder }
 
 pub data Place { list_name: Text, line_number: Int }
 
-pub data Occurrence { word: Headword, place: Place }
+// A line of a list. It's bare if it has no gloss.
+pub data Occurrence { word: Headword, gloss: Gloss? = none, place: Place }
 
-// A word of the dictionary, with every place that it was found in.
-pub data Entry { word: Headword, places: List<Place> }
+// A word of the dictionary. Each of its senses is printed on a line of its own.
+pub data Entry { word: Headword, senses: List<Sense> }
+
+// One gloss of a word, or its lack of any, with the places of the lines that were merged into it.
+pub data Sense { gloss: Gloss?, places: List<Place> }
 
 pub fn compile(found: [Occurrence], order: ToneOrder) -> List<Entry> {
   claim is_dictionary(result, found, order)
 
-  // Each line is a source of just one entry.
-  claim result.sum(entry => entry.places.size) == found.size
+  // Each line is a source of just one sense.
+  claim result.sum(entry => source_count(entry.senses)) == found.size
+
+  // No gloss is lost, or given to another word.
+  claim every one in found {
+    any entry in result { entry.word == one.word and has_line(entry.senses, one) }
+  }
 
   // The keys rise, so no word is listed twice.
   claim every j in 0..result.size {
@@ -49,7 +59,8 @@ pub spec fn is_dictionary(entries: [Entry], found: [Occurrence], order: ToneOrde
     }
 }
 
-// The same words make the same list, whichever files they came in, in what order and how often.
+// The same words come in the same order, whatever their glosses are, whichever files they came in,
+// in what order and how often.
 pub proof fn only_the_words_matter(
   a: [Entry],
   a_found: [Occurrence],
@@ -72,9 +83,40 @@ pub proof fn only_the_words_matter(
 }
 
 spec fn is_entry_of(entry: Entry, found: [Occurrence]) -> Bool {
-  entry.places.size > 0
-    and entry.places == found.filter(one => one.word == entry.word).map(one => one.place)
+  lines = found.filter(one => one.word == entry.word)
+  lines.size > 0 and are_senses_of(entry.senses, lines)
 }
+
+// Each different gloss of a word has a sense, and its bare lines go with the first.
+spec fn are_senses_of(senses: [Sense], lines: [Occurrence]) -> Bool {
+  glosses = glosses_in(lines)
+  if glosses.is_empty() {
+    return senses is [only] and only.gloss is none and only.places == lines.map(one => one.place)
+  }
+
+  senses.size == glosses.size and every nth, sense in senses {
+    sense.gloss == glosses[nth]
+      and sense.places
+        == lines
+          .filter(one => one.gloss == sense.gloss or (one.gloss is none and nth == 0))
+          .map(one => one.place)
+  }
+}
+
+// The different glosses, in the order in which they were first read.
+spec fn glosses_in(lines: [Occurrence]) -> [Gloss] {
+  last = lines.last() else return []
+  earlier = glosses_in(lines[..lines.size - 1])
+  if last.gloss is some(new) and not earlier.has(new) { earlier + [new] } else { earlier }
+}
+
+spec fn has_line(senses: [Sense], line: Occurrence) -> Bool {
+  any sense in senses {
+    sense.places.has(line.place) and (line.gloss is none or sense.gloss == line.gloss)
+  }
+}
+
+pub spec fn source_count(senses: [Sense]) -> Int { senses.sum(sense => sense.places.size) }
 
 // This compares the words themselves and not their keys, so no change to the order can merge two.
 fn merge_duplicates(found: [Occurrence]) -> List<Entry> {
@@ -83,14 +125,28 @@ fn merge_duplicates(found: [Occurrence]) -> List<Entry> {
   }
 
   claim every entry in result { is_entry_of(entry, found) }
-  claim result.sum(entry => entry.places.size) == found.size
+  claim result.sum(entry => source_count(entry.senses)) == found.size
   claim every j in 0..result.size {
     every i in 0..j { result[i].word != result[j].word }
   }
 
-  entries = found
-    .group_by(one => one.word)
-    .map((word, same) => Entry { word, places: same.map(one => one.place) })
+  entries =
+    found.group_by(one => one.word).map((word, same) => Entry { word, senses: merge_glosses(same) })
   proof sources_add_up(entries, found)
   entries
+}
+
+// Merges the lines of one word.
+fn merge_glosses(lines: [Occurrence]) -> List<Sense> {
+  claim are_senses_of(result, lines)
+
+  main_line = lines.first_where(one => one.gloss is not none)
+    else return [Sense { gloss: none, places: lines.map(one => one.place) }]
+
+  var sources = Map<Gloss?, List<Place>>()
+  for one in lines {
+    sources.get_or_insert(one.gloss else main_line.gloss, []).push(one.place)
+  }
+
+  sources.map((gloss, places) => Sense { gloss, places })
 }

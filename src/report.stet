@@ -1,8 +1,8 @@
 // Words the results of a sort for the editors.
 import printf
 import unicode
-import ./dictionary { Entry, Place }
-import ./headword { Problem }
+import ./dictionary { Entry, Place, Sense }
+import ./headword { Headword, Problem }
 import ./word_list { Line, SetAside, Sifted }
 
 pub fn list_text(entries: [Entry], shows_sources: Bool) -> Text {
@@ -14,14 +14,24 @@ pub fn list_text(entries: [Entry], shows_sources: Bool) -> Text {
 }
 
 fn entry_text(entry: Entry, shows_sources: Bool) -> Text {
+  claim result == entry.senses.flat_map(sense => sense_text(entry.word, sense, shows_sources).bytes)
+
+  var text = ""
+  for sense in entry.senses { text.add(sense_text(entry.word, sense, shows_sources)) }
+  text
+}
+
+fn sense_text(word: Headword, sense: Sense, shows_sources: Bool) -> Text {
+  spec gloss_column = if sense.gloss is some(gloss) { "\t{gloss.text}" } else { "" }
   claim if shows_sources {
-    result == "{entry.word.text()}{sources_text(entry.places)}\n"
+    result == "{word.text()}{gloss_column}{sources_text(sense.places)}\n"
   }
 
-  claim if not shows_sources { result == "{entry.word.text()}\n" }
+  claim if not shows_sources { result == "{word.text()}{gloss_column}\n" }
 
-  var text = entry.word.text()
-  if shows_sources { text.add(sources_text(entry.places)) }
+  var text = word.text()
+  if sense.gloss is some(gloss) { text.add("\t{gloss.text}") }
+  if shows_sources { text.add(sources_text(sense.places)) }
   text.add("\n")
   text
 }
@@ -49,14 +59,16 @@ pub fn set_aside_text(set_aside: [SetAside]) -> Text {
 
 pub fn counts_text(sifted: Sifted, entries: [Entry]) -> Text {
   read = sifted.found.size + sifted.set_aside.size
-  merged = sifted.found.size - entries.size
-  "{read} read: {entries.size} listed, {merged} merged, {sifted.set_aside.size} set aside\n"
+  listed = entries.sum(entry => entry.senses.size)
+  merged = sifted.found.size - listed
+  "{read} read: {listed} listed, {merged} merged, {sifted.set_aside.size} set aside\n"
 }
 
-// A line was merged if it's a source of an entry, and not the first.
+// Each sense is a line of the list. A line was merged if it's a source of one, and not the first.
 pub spec fn counts(lines: [Line], entries: [Entry], set_aside: [SetAside]) -> [u8] {
-  merged = entries.sum(entry => entry.places.size - 1)
-  "{lines.size} read: {entries.size} listed, {merged} merged, {set_aside.size} set aside\n"
+  listed = entries.sum(entry => entry.senses.size)
+  merged = entries.sum(entry => entry.senses.sum(sense => sense.places.size - 1))
+  "{lines.size} read: {listed} listed, {merged} merged, {set_aside.size} set aside\n"
 }
 
 pub fn line_text(line: Line) -> Text {

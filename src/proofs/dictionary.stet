@@ -25,7 +25,8 @@ proof fn sources_add_up(entries: [Entry], found: [Occurrence]) {
     every i in 0..j { entries[i].word != entries[j].word }
   }
 
-  claim entries.sum(entry => entry.places.size) == found.count(one => lists(entries, one.word))
+  claim entries.sum(entry => source_count(entry.senses))
+    == found.count(one => lists(entries, one.word))
 
   if entries.last() is some(last) {
     others = entries[..entries.size - 1]
