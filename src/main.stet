@@ -5,15 +5,17 @@ import system
 import ./decomposition
 import ./dictionary { Place }
 import ./explanation
+import ./gloss { Gloss }
 import ./headword { Headword }
 import ./report
 import ./tone_order { ToneOrder, low_mid_high }
-import ./word_list { Line }
+import ./word_list { Format, Line }
 
-// In every command, a word is only made from text that a second normalization left unchanged.
+// In every command, words and glosses are only made from text that normalizing again left alone.
 claim never uses Headword.parse except [word_list.sift]
+claim never uses Gloss.parse except [word_list.sift]
 
-claim before word_list.sift(lines, decomposed) {
+claim before word_list.sift(lines, decomposed, _) {
   last decomposition.decompose(texts) returned checked
     and texts == lines.map(line => line.text)
     and checked == decomposed
@@ -30,6 +32,7 @@ type Command =
   | explain(word: cli.AnyText, other: cli.AnyText)  // say which of two words comes first, and why
 
 data SortOptions {
+  glosses: Bool,  // keep what follows a headword's tab as its gloss
   sources: Bool,  // follow each word with the files and lines that it came from
 }
 
@@ -43,15 +46,17 @@ const no_result: u8 = 3
 type Failure { exit_code: u8, message: Text }
 
 // Reads standard input if there are no files.
-fn read_lists(files: [cli.FileOrDash]) -> List<Line> {
+fn read_lists(files: [cli.FileOrDash], format: Format) -> List<Line> {
   // Each file is read once, in order and under its own name, and all of its lines are kept.
-  claim before read_list(name, path) {
+  claim before read_list(name, path, _) {
     if files.get(read_list.calls.size) is some(file) {
       name == file.text() and path == file.path()
     } else {
       files.is_empty() and name == "-" and path is none
     }
   }
+
+  claim before read_list(_, _, read_as) { read_as == format }
 
   claim if succeeds {
     read_list.calls.size == max(files.size, 1) and read_list never failed
@@ -61,13 +66,13 @@ fn read_lists(files: [cli.FileOrDash]) -> List<Line> {
     result == read_list.calls.flat_map(call => call.result else [])
   }
 
-  if files.is_empty() { return read_list("-", none) }
+  if files.is_empty() { return read_list("-", none, format) }
   var lines = List<Line>()
-  for file in files { lines.append(read_list(file.text(), file.path())) }
+  for file in files { lines.append(read_list(file.text(), file.path(), format)) }
   lines
 }
 
-fn read_list(name: Str, path: Path?) -> List<Line> {
+fn read_list(name: Str, path: Path?, format: Format) -> List<Line> {
   claim before io.reader_or_stdin(opened) { opened == path }
   claim before io.Reader.read_all(reader, _) {
     any io.reader_or_stdin(_) returned opened { identical(opened, reader) }
@@ -75,7 +80,7 @@ fn read_list(name: Str, path: Path?) -> List<Line> {
 
   claim if succeeds {
     any io.Reader.read_all(_, _) returned contents {
-      word_list.are_lines_of(result, name, contents)
+      word_list.are_lines_of(result, name, contents, format)
     }
   }
 
@@ -83,7 +88,7 @@ fn read_list(name: Str, path: Path?) -> List<Line> {
     fail Failure { exit_code: bad_input, message: "{e}" }
   }
 
-  word_list.number_lines(name, contents)
+  word_list.number_lines(name, contents, format)
 }
 
 fn decompose(lines: [Line]) -> List<Text> {
@@ -121,12 +126,13 @@ spec fn printed_errors() -> [u8] { Stderr.write.calls.flat_map(call => call.args
 fn sort(files: [cli.FileOrDash], options: SortOptions, order: ToneOrder) -> u8 {
   // What it prints is the dictionary of the lines that it read, and an account of all the others.
   claim if succeeds {
-    last read_lists(named) returned read
+    last read_lists(named, read_as) returned read
       and identical(named, files)
+      and (read_as is :glossed) == options.glosses
       and last decompose(asked) returned decomposed
       and asked == read
-      and last word_list.sift(_, _) returned parts
-      and parts.is_of(read, decomposed)
+      and last word_list.sift(_, _, _) returned parts
+      and parts.is_of(read, decomposed, read_as)
       and last dictionary.compile(_, _) returned listed
       and dictionary.is_dictionary(listed, parts.found, order)
       and io.printed() == report.list_text(listed, options.sources).bytes
@@ -139,8 +145,9 @@ fn sort(files: [cli.FileOrDash], options: SortOptions, order: ToneOrder) -> u8 {
   // There's never a list without an account of what it leaves out.
   claim before Stdout.write(_) { Stderr.write returned :done }
 
-  lines = read_lists(files)
-  sifted = word_list.sift(lines, decompose(lines))
+  format: Format = if options.glosses { :glossed } else { :plain }
+  lines = read_lists(files, format)
+  sifted = word_list.sift(lines, decompose(lines), format)
   entries = dictionary.compile(sifted.found, order)
 
   print_error(report.set_aside_text(sifted.set_aside) + report.counts_text(sifted, entries))
@@ -157,7 +164,8 @@ fn explain(word: [u8], other: [u8], order: ToneOrder) -> u8 {
   }
 
   claim if succeeds {
-    last word_list.sift(_, _) returned parts
+    last word_list.sift(_, _, format) returned parts
+      and format is :plain
       and if parts.found is [first, second] {
         result == 0
           and io.printed() == "{explanation.explain(first.word, second.word, order)}\n".bytes
@@ -171,7 +179,7 @@ fn explain(word: [u8], other: [u8], order: ToneOrder) -> u8 {
     Line { place: Place { list_name: "word", line_number: 2 }, text: other.trim().utf8_lossy() },
   ]
 
-  sifted = word_list.sift(lines, decompose(lines))
+  sifted = word_list.sift(lines, decompose(lines), :plain)
   [a, b] = sifted.found else {
     print_error(report.set_aside_text(sifted.set_aside))
     return needs_editor

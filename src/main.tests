@@ -190,3 +190,99 @@ test "explain compares homograph numbers" with scenarios {
       == CommandResult { stdout: "Both are ọkọ², so they would be merged.\n" }
   })
 }
+
+test "--glosses gives each gloss a line, with the places that were merged into it" with scenarios {
+  files: List<(Str, [u8])> = [
+    ("ade.txt", "ilé\nọkọ̀\tvehicle\nọkọ́\thoe\ngbogbo\nilé\thouse\n"),
+    ("bisi.txt", "ọkọ̀\tboat\r\nilé\thome\r\nọkọ̀ \t vehicle \r\n\r\ngbogbo\t\t\r\nilé\r\n"),
+  ]
+
+  scenarios.run(main, autostart: false, files: files, () => {
+    expect run_command("sort --glosses --sources ade.txt bisi.txt") == CommandResult {
+      stdout: """
+        gbogbo\tade.txt:4\tbisi.txt:5
+        ilé\thouse\tade.txt:1\tade.txt:5\tbisi.txt:6
+        ilé\thome\tbisi.txt:2
+        ọkọ̀\tvehicle\tade.txt:2\tbisi.txt:3
+        ọkọ̀\tboat\tbisi.txt:1
+        ọkọ́\thoe\tade.txt:3
+
+        """,
+      stderr: "10 read: 6 listed, 4 merged, 0 set aside\n",
+    }
+  })
+}
+
+test "a gloss is precomposed, and keeps its tabs, capitals and vertical lines" with scenarios {
+  input = """
+    ilé\tn.\thouse; cf. \u{1ecd}\u{300}d\u{1eb9}\u{300}d\u{1eb9}\u{300}
+    ile\u{301}\tn.\thouse; cf. o\u{300}\u{323}de\u{323}\u{300}d\u{e8}\u{323}
+    ilé\t\thouse
+    ilé\t\tHouse
+    e\u{329}ja\t[n\u{329}] fish
+    ẹja\t[n\u{323}] fish
+    """
+  with_tool(() => {
+    expect run_command("sort --glosses", input: input) == CommandResult {
+      stdout: """
+        ẹja\t[n\u{329}] fish
+        ẹja\t[\u{1e47}] fish
+        ilé\tn.\thouse; cf. \u{1ecd}\u{300}d\u{1eb9}\u{300}d\u{1eb9}\u{300}
+        ilé\t\thouse
+        ilé\t\tHouse
+
+        """,
+      stderr: "6 read: 5 listed, 1 merged, 0 set aside\n",
+    }
+  })
+}
+
+test "a line with no headword or a bad gloss is set aside, and quoted whole" with scenarios {
+  damage = each(concat(["\u{fffd}"]), concat([[0xe9]]))
+  input = concat([
+    "\tfarm\noko\tfarm\ncoco\tcocoa\nilé\thouse\rodò\triver\n\t\t\nomi\twat",
+    damage,
+    "r\n",
+  ])
+  with_tool(() => {
+    expect run_command("sort --glosses", input: input) == CommandResult {
+      exit_code: 1,
+      stdout: "oko\tfarm\n",
+      stderr: """
+        -:1: "\u{fffd}farm" is set aside: it has no letters
+        -:3: "coco\u{fffd}cocoa" is set aside: unfamiliar character c (U+0063)
+        -:4: "ilé\u{fffd}house\u{fffd}odò\u{fffd}river" is set aside: unfamiliar character U+000D
+        -:6: "omi\u{fffd}wat\u{fffd}r" is set aside: it's damaged, or wasn't saved as UTF-8
+        5 read: 1 listed, 0 merged, 4 set aside
+
+        """,
+    }
+  })
+}
+
+test "a gloss stays with its tone and number, and doesn't move its word" with scenarios {
+  input = "bà\tverb\nbá2\tverb\nbá1\tverb\nbá\nba\tverb\nbá²\tverb\nbá²\tpreposition\n"
+  with_tool(() => {
+    expect run_command("sort --glosses --tones high,mid,low", input: input) == CommandResult {
+      stdout: "bá\nbá¹\tverb\nbá²\tverb\nbá²\tpreposition\nba\tverb\nbà\tverb\n",
+      stderr: "7 read: 6 listed, 1 merged, 0 set aside\n",
+    }
+  })
+}
+
+test "there's no list if normalizing a second time changes a gloss" with scenarios {
+  Normalizer.decompose.answer_next(["a", "ba\tcaf\u{e9}"])
+  with_tool(() => {
+    expect run_command("sort --glosses", input: "a\nba\tcaf\u{e9}") == CommandResult {
+      exit_code: 3,
+      stderr: "headwords: -:2: \"ba\u{fffd}caf\u{e9}\" changed when it was normalized again\n",
+    }
+  })
+}
+
+test "explain takes no glosses" with scenarios {
+  with_tool(() => {
+    expect run_command("explain --glosses ba be").exit_code == 2
+    expect run_command("explain 'ba\tmeet' be").stderr.ends_with("unfamiliar character U+0009\n")
+  })
+}

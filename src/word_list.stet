@@ -1,28 +1,32 @@
 // Divides the lines of contributors' lists into headwords and those that an editor has to look at.
 import ./dictionary { Occurrence, Place }
+import ./gloss { Gloss }
 import ./headword { Headword, Problem }
 import ./orthography { has_problem, has_stranger, is_headword, word_chars }
+
+// Whether a tab in a line ends its headword and begins a gloss.
+pub type Format = plain | glossed
 
 pub data Line { place: Place, text: Text }
 
 // Returns the lines of a list that aren't blank.
-pub fn number_lines(list_name: Str, contents: [u8]) -> List<Line> {
-  claim are_lines_of(result, list_name, contents)
+pub fn number_lines(list_name: Str, contents: [u8], format: Format) -> List<Line> {
+  claim are_lines_of(result, list_name, contents, format)
 
   rows = (contents.strip_prefix("\u{feff}") else contents).lines()
   var lines = List<Line>()
   for index, row in rows {
-    invariant are_numbered(lines, list_name, rows_of(contents), index)
+    invariant are_numbered(lines, list_name, rows_of(contents), format, index)
 
     place = Place { list_name, line_number: index + 1 }
-    if Line.read(row, place) is some(line) { lines.push(line) }
+    if Line.read(row, place, format) is some(line) { lines.push(line) }
   }
 
   lines
 }
 
-pub spec fn are_lines_of(lines: [Line], list_name: Str, contents: [u8]) -> Bool {
-  are_numbered(lines, list_name, rows_of(contents), rows_of(contents).size)
+pub spec fn are_lines_of(lines: [Line], list_name: Str, contents: [u8], format: Format) -> Bool {
+  are_numbered(lines, list_name, rows_of(contents), format, rows_of(contents).size)
 }
 
 // The rows that a text editor shows, blank or not.
@@ -31,87 +35,163 @@ spec fn rows_of(contents: [u8]) -> List<List<u8>> {
 }
 
 // True if `lines` has each of the first `count` rows that isn't blank. Rows are numbered from 1.
-spec fn are_numbered(lines: [Line], list_name: Str, rows: [List<u8>], count: Int) -> Bool {
+spec fn are_numbered(
+  lines: [Line],
+  list_name: Str,
+  rows: [List<u8>],
+  format: Format,
+  count: Int,
+) -> Bool {
   require count <= rows.size
 
   indexes = range_list(0, count).filter(at => rows[at].trim().size > 0)
   lines.size == indexes.size and every nth, at in indexes {
     lines[nth].place.list_name == list_name
       and lines[nth].place.line_number == at + 1
-      and lines[nth].text == rows[at].trim().utf8_lossy()
+      and lines[nth].text
+        == if format is :glossed { rows[at].utf8_lossy() } else { rows[at].trim().utf8_lossy() }
   }
 }
 
 // Returns none for a blank line. Bytes that aren't UTF-8 become U+FFFD, which is unfamiliar, so
 // their line is set aside like any other.
-fn Line.read(bytes: [u8], take place: Place) -> Line? {
-  text = bytes.trim().utf8_lossy()
-  if text.is_empty() { none } else { Line { place, text } }
+fn Line.read(bytes: [u8], take place: Place, format: Format) -> Line? {
+  trimmed = bytes.trim()
+  if trimmed.is_empty() { return none }
+
+  // A glossed line is kept whole, since a tab at its start means that it has no headword.
+  kept = if format is :glossed { bytes } else { trimmed }
+  Line { place, text: kept.utf8_lossy() }
 }
 
 pub data SetAside { line: Line, problem: Problem }
 pub data Sifted { found: List<Occurrence> = [], set_aside: List<SetAside> = [] }
 
 // `decomposed` has the decomposed text of each line.
-pub fn sift(lines: [Line], decomposed: [Text]) -> Sifted {
+pub fn sift(lines: [Line], decomposed: [Text], format: Format) -> Sifted {
   require decomposed.size == lines.size
 
   // Each line goes one way or the other, with its place, and none goes both.
-  claim every at, line in lines { accounts_for(result, line, decomposed[at]) }
+  claim every at, line in lines { accounts_for(result, line, decomposed[at], format) }
   claim result.found.size + result.set_aside.size == lines.size
 
-  // The well-formed words are found, and the other lines are set aside for their true reasons.
-  claim result.is_of(lines, decomposed)
+  // The well-formed lines are found, and the others are set aside for their true reasons.
+  claim result.is_of(lines, decomposed, format)
 
   // A word with an unfamiliar character always reaches an editor.
   claim every at, line in lines {
-    if has_stranger(decomposed[at]) { result.set_aside.any(aside => aside.line == line) }
+    if has_stranger(headword_in(decomposed[at], format)) {
+      result.set_aside.any(aside => aside.line == line)
+    }
   }
 
   var sifted = Sifted {}
   for index, line in lines {
-    invariant are_found(sifted.found, lines, decomposed, index)
-    invariant are_set_aside(sifted.set_aside, lines, decomposed, index)
+    invariant are_found(sifted.found, lines, decomposed, format, index)
+    invariant are_set_aside(sifted.set_aside, lines, decomposed, format, index)
 
-    proof orthography.stranger_spoils_word(decomposed[index])
-    word = Headword.parse(decomposed[index]) catch problem {
+    proof orthography.stranger_spoils_word(headword_in(decomposed[index], format))
+    one = parse_line(decomposed[index], line.place, format) catch problem {
       sifted.set_aside.push(SetAside { line, problem })
       continue
     }
 
-    sifted.found.push(Occurrence { word, place: line.place })
+    sifted.found.push(one)
   }
 
   sifted
 }
 
-spec fn accounts_for(sifted: Sifted, line: Line, decomposed: Str) -> Bool {
-  sifted.found.any(one => one.place == line.place and one.word.is_spelled(decomposed))
+// A line is decomposed whole and only cut here, so a gloss can't get parted from its word.
+fn parse_line(decomposed: Str, place: Place, format: Format) -> Occurrence {
+  claim succeeds == is_well_formed(decomposed, format)
+  claim if succeeds {
+    result.place == place and is_read_from(result, decomposed, format)
+  }
+
+  claim if fails problem { is_first_problem(problem, decomposed, format) }
+
+  if format is :plain {
+    return Occurrence { word: Headword.parse(decomposed), place }
+  }
+
+  (before, after) = decomposed.cut('\t')
+  word = Headword.parse(before.trim())
+  meaning = (after else "").trim_start_chars(" ").trim_end()
+  Occurrence { word, gloss: if meaning.is_empty() { none } else { Gloss.parse(meaning) }, place }
+}
+
+spec fn headword_in(line: Str, format: Format) -> Str {
+  if format is :plain { line } else { line[..line.find('\t') else line.size].trim() }
+}
+
+// This is empty if the line is bare.
+spec fn gloss_in(line: Str, format: Format) -> Str {
+  (:glossed, some(tab)) = (format, line.find('\t')) else return ""
+  line[tab + 1..].trim_start_chars(" ").trim_end()
+}
+
+spec fn is_well_formed(line: Str, format: Format) -> Bool {
+  is_headword(word_chars(headword_in(line, format)))
+    and gloss.is_sound(utf8_chars(gloss_in(line, format)))
+}
+
+spec fn is_read_from(one: Occurrence, line: Str, format: Format) -> Bool {
+  meaning = gloss_in(line, format)
+  one.word.is_spelled(headword_in(line, format))
+    and if meaning.is_empty() {
+      one.gloss is none
+    } else {
+      one.gloss is some(read) and read.is_spelled(meaning)
+    }
+}
+
+// A fault in the headword comes before one in the gloss.
+spec fn is_first_problem(problem: Problem, line: Str, format: Format) -> Bool {
+  chars = word_chars(headword_in(line, format))
+  if not is_headword(chars) { return has_problem(chars, problem) }
+  gloss.has_problem(utf8_chars(gloss_in(line, format)), problem)
+}
+
+spec fn accounts_for(sifted: Sifted, line: Line, decomposed: Str, format: Format) -> Bool {
+  sifted.found.any(one => one.place == line.place and is_read_from(one, decomposed, format))
     or sifted.set_aside.any(aside => aside.line == line)
 }
 
-pub spec fn Sifted.is_of(self, lines: [Line], decomposed: [Text]) -> Bool {
+pub spec fn Sifted.is_of(self, lines: [Line], decomposed: [Text], format: Format) -> Bool {
   decomposed.size == lines.size
-    and are_found(@found, lines, decomposed, lines.size)
-    and are_set_aside(@set_aside, lines, decomposed, lines.size)
+    and are_found(@found, lines, decomposed, format, lines.size)
+    and are_set_aside(@set_aside, lines, decomposed, format, lines.size)
 }
 
-// True if `found` has just the headwords among the first `count` lines, in order.
-spec fn are_found(found: [Occurrence], lines: [Line], decomposed: [Text], count: Int) -> Bool {
+// True if `found` has just the well-formed lines among the first `count`, in order.
+spec fn are_found(
+  found: [Occurrence],
+  lines: [Line],
+  decomposed: [Text],
+  format: Format,
+  count: Int,
+) -> Bool {
   require count <= lines.size and count <= decomposed.size
 
-  indexes = range_list(0, count).filter(at => is_headword(word_chars(decomposed[at])))
+  indexes = range_list(0, count).filter(at => is_well_formed(decomposed[at], format))
   found.size == indexes.size and every nth, at in indexes {
-    found[nth].place == lines[at].place and found[nth].word.is_spelled(decomposed[at])
+    found[nth].place == lines[at].place and is_read_from(found[nth], decomposed[at], format)
   }
 }
 
 // True if `asides` has just the others.
-spec fn are_set_aside(asides: [SetAside], lines: [Line], decomposed: [Text], count: Int) -> Bool {
+spec fn are_set_aside(
+  asides: [SetAside],
+  lines: [Line],
+  decomposed: [Text],
+  format: Format,
+  count: Int,
+) -> Bool {
   require count <= lines.size and count <= decomposed.size
 
-  indexes = range_list(0, count).filter(at => not is_headword(word_chars(decomposed[at])))
+  indexes = range_list(0, count).filter(at => not is_well_formed(decomposed[at], format))
   asides.size == indexes.size and every nth, at in indexes {
-    asides[nth].line == lines[at] and has_problem(word_chars(decomposed[at]), asides[nth].problem)
+    asides[nth].line == lines[at] and is_first_problem(asides[nth].problem, decomposed[at], format)
   }
 }

@@ -3,7 +3,7 @@ import ./samples { word }
 fn place(line_number: Int) -> Place { Place { list_name: "a", line_number } }
 
 fn numbered(contents: Str) -> List<Text> {
-  number_lines("a", contents)
+  number_lines("a", contents, :plain)
     .map(line => "{line.place.list_name}:{line.place.line_number} {line.text}")
 }
 
@@ -16,21 +16,50 @@ test numbered {
   "\u{feff}ba\n\u{feff}be" => ["a:1 ba", "a:2 \u{feff}be"]
 }
 
-test "a blank line holds no headword" { expect Line.read(each("", " \t"), place(1)) is none }
+test "a blank line holds no headword" {
+  expect Line.read(each("", " \t"), place(1), each(Format.all)) is none
+}
 
 test "only the spaces around a headword are dropped" {
-  expect Line.read("\ta  b ", place(1)) == Line { place: place(1), text: "a  b" }
+  expect Line.read("\ta  b ", place(1), :plain) == Line { place: place(1), text: "a  b" }
 }
 
 test "bytes that aren't UTF-8 leave a sign" {
-  expect Line.read(concat(["il", [0xe9]]), place(1))?.text == "il\u{fffd}"
+  expect Line.read(concat(["il", [0xe9]]), place(1), each(Format.all))?.text == "il\u{fffd}"
 }
 
 test "a line that's set aside keeps its number and its text as typed, and the rest go on" {
   lines = [Line { place: place(1), text: "caf\u{e9}" }, Line { place: place(3), text: "il\u{e9}" }]
 
-  expect sift(lines, ["cafe\u{301}", "ile\u{301}"]) == Sifted {
+  expect sift(lines, ["cafe\u{301}", "ile\u{301}"], :plain) == Sifted {
     found: [Occurrence { word: word("ilé"), place: place(3) }],
     set_aside: [SetAside { line: lines[0], problem: :unfamiliar('c') }],
   }
+}
+
+test "a glossed line is kept whole" {
+  expect Line.read("\ta\tb ", place(1), :glossed)?.text == "\ta\tb "
+}
+
+// Returns the gloss of a line whose headword is ba.
+fn gloss_of(line: Str) -> Text? {
+  one = parse_line(line, place(1), :glossed)
+  if one.word != word("ba") { panic("the headword was misread") }
+  one.gloss?.text
+}
+
+test gloss_of {
+  "ba"                                => none
+  "ba\t"                              => none
+  "ba\t \t\u{c}\r"                    => none
+  " \u{c}ba \r\t  to  meet \t\u{c}\r" => "to  meet"
+  "ba\tv.\tmeet"                      => "v.\tmeet"
+  "ba\t \t meet"                      => "\t meet"
+  "ba\t\u{a0}meet\u{a0}"              => "\u{a0}meet\u{a0}"
+}
+
+test "a fault in the headword is reported before one in the gloss" {
+  expect parse_line("coco\t\x1b", place(1), :glossed) fails :unfamiliar('c')
+  expect parse_line(each("\tba", " \t\x1b"), place(1), :glossed) fails :no_letters
+  expect parse_line("ba\t\rmeet", place(1), :glossed) fails :unfamiliar('\r')
 }
