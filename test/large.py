@@ -16,6 +16,8 @@ ALPHABET = "a b d e ẹ f g gb h i j k l m n o ọ p r s ṣ t u w y".split()
 TONE_BEARERS = "a e ẹ i o ọ u m n".split()
 TONES = {"\u0300": "low", "": "mid", "\u0304": "mid", "\u0301": "high"}
 STRANGERS = ["c", "'", "07", "700", "7²", " 7", "\u030c", "\u0435", "\u200b", "\u2028", "\x00", "\U0001f941"]
+GLOSSES = ["house", "House", "n.\tcafé; cf. ọ̀dẹ̀dẹ̀", "\tboat", "[n\u0329]", "[ṇ]", "\u0301집 2", "c\u200d"]
+BAD_GLOSSES = ["wat\ufffdr", "a\rb", "\fb", "b\x0b", "b\x85"]
 SUPERSCRIPTS = str.maketrans("0123456789", "⁰¹²³⁴⁵⁶⁷⁸⁹")
 
 Word = namedtuple("Word", "sounds number")
@@ -63,37 +65,71 @@ def model_key(word, tone_order):
     )
 
 
-def run(*arguments):
-    return subprocess.run([os.environ["PROGRAM"], *arguments], capture_output=True, encoding="utf-8")
+def typed_gloss(gloss):
+    """Returns what follows the headword on its line."""
+    if gloss is None:
+        return rng.choice(["", "\t", " \t \t"])
+    text = unicodedata.normalize(rng.choice(["NFC", "NFD"]), gloss)
+    return rng.choice(["\t", " \t  "]) + text + rng.choice(["", " \t", "\r"])
 
 
-def check(line_count, tone_order):
-    places, strange_places = {}, []
+def printed_lines(word, lines):
+    """Takes the gloss and place of each line with this word. Returns each line's text and places."""
+    glosses = list(dict.fromkeys(gloss for gloss, _ in lines if gloss))
+    if not glosses:
+        return [(printed(word), [place for _, place in lines])]
+    return [
+        (
+            printed(word) + "\t" + unicodedata.normalize("NFC", wanted),
+            [place for gloss, place in lines if (gloss or glosses[0]) == wanted],
+        )
+        for wanted in glosses
+    ]
+
+
+def run(*arguments, input=None):
+    command = [os.environ["PROGRAM"], *arguments]
+    return subprocess.run(command, input=input, capture_output=True, encoding="utf-8")
+
+
+def check(line_count, tone_order, has_glosses):
+    lines, strange_places = {}, []
     for name in ["first", "second"]:
         with open(name, "w", encoding="utf-8") as file:
             for number in range(1, line_count // 2 + 1):
                 # With few letters to choose from, many words tie.
                 word = make_word(rng.choice([ALPHABET, ["g", "gb", "b", "ẹ"], ["n", "ọ"]]))
+                gloss = rng.choice(GLOSSES + [None] * 4) if has_glosses else None
+                ending = typed_gloss(gloss) if has_glosses else ""
                 if rng.random() < 0.01:
-                    file.write(typed(word) + rng.choice(STRANGERS) + "\n")
+                    file.write(typed(word) + rng.choice(STRANGERS) + ending + "\n")
+                    strange_places.append(f"{name}:{number}")
+                elif has_glosses and rng.random() < 0.01:
+                    file.write(typed(word) + typed_gloss(rng.choice(BAD_GLOSSES)) + "\n")
                     strange_places.append(f"{name}:{number}")
                 else:
-                    file.write(typed(word) + "\n")
-                    places.setdefault(word, []).append(f"{name}:{number}")
+                    file.write(typed(word) + ending + "\n")
+                    lines.setdefault(word, []).append((gloss, f"{name}:{number}"))
 
-    words = sorted(places, key=lambda word: model_key(word, tone_order))
+    words = sorted(lines, key=lambda word: model_key(word, tone_order))
     tones = ["--tones", ",".join(tone_order)]
-    result = run("sort", *tones, "--sources", "first", "second")
+    options = [*tones, "--glosses"] if has_glosses else tones
+    result = run("sort", *options, "--sources", "first", "second")
     assert result.returncode == 1, result.stderr[-500:]
 
-    expected = ["\t".join([printed(word), *places[word]]) for word in words] + [""]
+    listed = [line for word in words for line in printed_lines(word, lines[word])]
+    expected = ["\t".join([text, *places]) for text, places in listed] + [""]
     for got, wanted in itertools.zip_longest(result.stdout.split("\n"), expected):
         assert got == wanted, f"expected {wanted!r}, but got {got!r}"
 
     *set_aside, counts, _ = result.stderr.split("\n")
     assert [line.split(": ")[0] for line in set_aside] == strange_places
-    merged = line_count - len(words) - len(strange_places)
-    assert counts == f"{line_count} read: {len(words)} listed, {merged} merged, {len(strange_places)} set aside"
+    merged = line_count - len(listed) - len(strange_places)
+    assert counts == f"{line_count} read: {len(listed)} listed, {merged} merged, {len(strange_places)} set aside"
+
+    merged_list = "".join(text + "\n" for text, _ in listed)
+    again = run("sort", *options, input=merged_list)
+    assert (again.returncode, again.stdout) == (0, merged_list), "the list didn't come back unchanged"
 
     for at in rng.sample(range(1, len(words)), 5):
         earlier, later = words[at - 1], words[at]
@@ -102,5 +138,8 @@ def check(line_count, tone_order):
 
 
 for order in itertools.permutations(["low", "mid", "high"]):
-    check(5_000, order)
-check(int(sys.argv[1]) if len(sys.argv) > 1 else 200_000, ["low", "mid", "high"])
+    check(5_000, order, has_glosses=False)
+    check(5_000, order, has_glosses=True)
+most_lines = int(sys.argv[1]) if len(sys.argv) > 1 else 200_000
+check(most_lines, ["low", "mid", "high"], has_glosses=False)
+check(most_lines // 4, ["low", "mid", "high"], has_glosses=True)

@@ -9,6 +9,7 @@ import random
 import subprocess
 import sys
 import unicodedata
+from collections import Counter
 
 PIECE_COUNT = 500_000
 SECONDS_ALLOWED = 20
@@ -33,22 +34,44 @@ KINDS = {
     "gaps": (" -", True),
 }
 
+
+def sort(kind, line, *options):
+    try:
+        return subprocess.run(
+            [os.environ["PROGRAM"], "sort", *options],
+            input=f"be\n{line}\nba\n".encode(),
+            capture_output=True,
+            timeout=SECONDS_ALLOWED,
+        )
+    except subprocess.TimeoutExpired:
+        sys.exit(f"a line of {kind} took more than {SECONDS_ALLOWED} seconds")
+
+
+def decomposed_counts(text):
+    return Counter("".join(unicodedata.normalize("NFD", char) for char in text))
+
+
 rng = random.Random(1)
 for kind, (pieces, is_headword) in KINDS.items():
     drawn = rng.choices(pieces, k=PIECE_COUNT)
     for arrangement in [drawn, sorted(drawn), sorted(drawn, reverse=True)]:
         line = "a" + "".join(arrangement) + "a"
-        try:
-            result = subprocess.run(
-                [os.environ["PROGRAM"], "sort"],
-                input=f"be\n{line}\nba\n".encode(),
-                capture_output=True,
-                timeout=SECONDS_ALLOWED,
-            )
-        except subprocess.TimeoutExpired:
-            sys.exit(f"a line of {kind} took more than {SECONDS_ALLOWED} seconds")
-
+        result = sort(kind, line)
         listed = [unicodedata.normalize("NFC", line)] if is_headword else []
         assert result.returncode == (0 if is_headword else 1), kind
         assert result.stdout.decode().split("\n") == [*listed, "ba", "be", ""], kind
         assert result.stderr.startswith(b"3 read: " if is_headword else b"-:2: "), kind
+
+# A gloss may hold any marks, so these go on to be precomposed. The last kind came with Unicode 15,
+# so an older Python leaves them out of order.
+GLOSS_KINDS = {kind: pieces for kind, (pieces, _) in KINDS.items() if kind != "control characters"}
+GLOSS_KINDS["new marks"] = "\U00010efd\U0001e08f\U0001e4ec\U0001e4ee\U0001e4ef"
+for kind, pieces in GLOSS_KINDS.items():
+    gloss = "a" + "".join(rng.choices(pieces, k=PIECE_COUNT)) + "a"
+    result = sort(f"{kind} in a gloss", f"abo\t{gloss}", "--glosses")
+    assert result.returncode == 0, kind
+    first, *others = result.stdout.decode().split("\n")
+    assert others == ["ba", "be", ""], kind
+
+    # This ignores the order of the marks, since Python would take minutes to sort them.
+    assert decomposed_counts(first) == decomposed_counts(f"abo\t{gloss}"), kind

@@ -57,6 +57,24 @@ def check(lines):
     assert sort(reversed(words))[:2] == (0, words)
 
 
+def check_glosses(glosses):
+    """Gives them all to one word. None of them may be empty, or begin or end with a blank."""
+    listed, refused = {}, []
+    for number, gloss in enumerate(glosses, 1):
+        if re.search("[\x00-\x08\x0a-\x1f\x7f-\x9f\ufffd]", gloss):
+            refused.append(number)
+        else:
+            listed["ba\t" + unicodedata.normalize("NFC", gloss)] = None
+
+    exit_code, rows, errors = sort([f"ba\t{gloss}" for gloss in glosses], "--glosses")
+    assert exit_code == 1, errors[-1:]
+    assert [int(message.split(":")[1]) for message in errors[:-1]] == refused
+    for got, wanted in itertools.zip_longest(rows, listed):
+        assert got == wanted, f"expected {wanted!a}, but got {got!a}"
+
+    assert sort(rows, "--glosses")[:2] == (0, rows)
+
+
 # This leaves out the code points that are unassigned, private or surrogates.
 characters = [
     char
@@ -66,3 +84,11 @@ characters = [
 check([f"{before}{char}" for char in characters for before in ("", "e")])
 for awkward in [AWKWARD, AWKWARD_FOR_NUMBERS]:
     check(["".join(run) for size in range(5) for run in itertools.product(awkward, repeat=size)])
+check_glosses([f"e{char}." for char in characters] + [char for char in characters if char not in " \t\r\f"])
+
+# Python may know an older Unicode than Stet, which precomposes the glosses. A list still has to read
+# back as itself, so two spellings of a newer character mustn't be printed as two identical lines.
+newer = [f"ba\t{char}" for char in map(chr, range(0x20000)) if unicodedata.category(char) == "Cn"]
+exit_code, rows, _ = sort([*newer, "ba\t\U000105d2\u0307"], "--glosses")
+assert exit_code == 0 and len(set(rows)) == len(rows)
+assert sort(rows, "--glosses")[:2] == (0, rows)
