@@ -44,6 +44,7 @@ pub fn compile(found: [Occurrence], order: ToneOrder) -> List<Entry> {
     comparison.keys_give_dictionary_order(entries[i].word, entries[j].word, order)
   }
 
+  proof no_gloss_is_lost(entries, found)
   entries
 }
 
@@ -105,6 +106,14 @@ spec fn are_senses_of(senses: [Sense], lines: [Occurrence]) -> Bool {
 
 // The different glosses, in the order in which they were first read.
 spec fn glosses_in(lines: [Occurrence]) -> [Gloss] {
+  claim every one in lines {
+    if one.gloss is some(gloss) { result.has(gloss) }
+  }
+
+  claim every j in 0..result.size {
+    every i in 0..j { result[i] != result[j] }
+  }
+
   last = lines.last() else return []
   earlier = glosses_in(lines[..lines.size - 1])
   if last.gloss is some(new) and not earlier.has(new) { earlier + [new] } else { earlier }
@@ -140,13 +149,22 @@ fn merge_duplicates(found: [Occurrence]) -> List<Entry> {
 fn merge_glosses(lines: [Occurrence]) -> List<Sense> {
   claim are_senses_of(result, lines)
 
-  main_line = lines.first_where(one => one.gloss is not none)
+  proof first_gloss_leads(lines)
+  some(main_gloss) = lines.first_where(one => one.gloss is not none)?.gloss
     else return [Sense { gloss: none, places: lines.map(one => one.place) }]
 
-  var sources = Map<Gloss?, List<Place>>()
-  for one in lines {
-    sources.get_or_insert(one.gloss else main_line.gloss, []).push(one.place)
+  var sources = Map<Gloss, List<Place>>()
+  for at, one in lines {
+    invariant sources.keys() == keys_in(lines[..at], main_gloss)
+    invariant every gloss, places in sources {
+      places == places_under(gloss, lines[..at], main_gloss)
+    }
+
+    proof keys_cover_lines(lines[..at], main_gloss)
+    sources.get_or_insert(one.gloss else main_gloss, []).push(one.place)
   }
 
-  sources.map((gloss, places) => Sense { gloss, places })
+  senses = sources.map((gloss, places) => Sense { gloss, places })
+  proof keys_make_senses(senses, lines, main_gloss)
+  senses
 }

@@ -20,6 +20,7 @@ pub fn Gloss.parse(decomposed: Str) -> Gloss {
     }
   }
 
+  proof forms.form_matches_spec(:nfc, decomposed)
   Gloss { text: unicode.nfc(decomposed) }
 }
 

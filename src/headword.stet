@@ -136,11 +136,16 @@ pub fn Headword.text(self) -> Text {
   numbered = @spelling + homograph.superscript(@number)
   printed = unicode.nfc(numbered)
   proof forms.form_matches_spec(:nfc, numbered)
-  proof orthography.precomposing_can_be_undone(numbered, printed)
+  proof orthography.precomposing_can_be_undone(@chars(), @number, numbered, printed)
   printed
 }
 
 // Different words never print as the same text.
 pub proof fn only_duplicates_print_alike(a: Headword, b: Headword) {
-  claim (a.text() == b.text()) == (a == b) by { utf8_back(a.spelling, b.spelling) }
+  claim (a.text() == b.text()) == (a == b) by {
+    orthography.number_reads_back(a.chars(), a.number)
+    orthography.number_reads_back(b.chars(), b.number)
+    orthography.numbers_print_apart(a.number, b.number)
+    utf8_back(a.spelling, b.spelling)
+  }
 }

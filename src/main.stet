@@ -150,6 +150,7 @@ fn sort(files: [cli.FileOrDash], options: SortOptions, order: ToneOrder) -> u8 {
   sifted = word_list.sift(lines, decompose(lines), format)
   entries = dictionary.compile(sifted.found, order)
 
+  proof dictionary.merged_lines_add_up(entries)
   print_error(report.set_aside_text(sifted.set_aside) + report.counts_text(sifted, entries))
   print(report.list_text(entries, options.sources))
   if sifted.set_aside.is_empty() { 0 } else { needs_editor }

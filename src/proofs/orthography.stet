@@ -28,10 +28,11 @@ pub proof fn has_letters_unless_only_gaps(chars: [Int]) {
 }
 
 pub proof fn stranger_spoils_word(decomposed: Str) {
-  claim if has_stranger(decomposed) { not is_well_formed(standard_chars(decomposed)) }
+  claim if has_stranger(decomposed) { not is_well_formed(word_chars(decomposed)) }
 
   utf8_chars_replaced(decomposed, "\u{329}", "\u{323}", code => is_stranger(code))
-  if has_stranger(decomposed) {
+  if any code in utf8_chars(decomposed) { is_stranger(code) } {
     prove any char in standard_chars(decomposed) { is_stranger(char) }
+    prove any char in word_chars(decomposed) { is_stranger(char) }
   }
 }

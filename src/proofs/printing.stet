@@ -1,14 +1,16 @@
 // Why precomposing a spelling loses nothing.
 part of orthography
 
-pub proof fn precomposing_can_be_undone(spelling: Str, printed: Str) {
-  require is_well_formed(utf8_chars(spelling))
+pub proof fn precomposing_can_be_undone(word: [Int], number: Int?, spelling: Str, printed: Str) {
+  require is_well_formed(word), is_number(number)
+  require utf8_chars(spelling) == word + superscript_of(number)
   require utf8_chars(printed) == forms.normalize_spec(:nfc, utf8_chars(spelling))
   claim forms.normalize_spec(:nfd, utf8_chars(printed)) == utf8_chars(spelling)
 
   forms.form_is_idempotent(:nfc, spelling)
   forms.same_form_iff_equivalent(:nfc, spelling, printed)
-  word_is_decomposed(utf8_chars(spelling))
+  word_is_decomposed(word)
+  digits_keep_it_decomposed(word, superscript_of(number))
   decomposing_changes_nothing(utf8_chars(spelling))
 }
 
@@ -24,8 +26,21 @@ proof fn word_is_decomposed(chars: [Int]) {
   if chars is [.., first, second] { pair_is_decomposed(first, second) }
 }
 
+proof fn digits_keep_it_decomposed(word: [Int], digits: [Int]) {
+  require forms.is_decomposed(word), every char in word { is_familiar(char) }
+  require every char in digits { digit_value(char) is not none }
+  claim forms.is_decomposed(word + digits)
+
+  if digits is [.., last] {
+    digits_keep_it_decomposed(word, digits[..digits.size - 1])
+    char_is_decomposed(last)
+  }
+
+  if digits.size > 0 and word + digits is [.., first, second] { pair_is_decomposed(first, second) }
+}
+
 proof fn pair_is_decomposed(first: Int, second: Int) {
-  require is_familiar(first), is_familiar(second), not (is_tone_mark(first) and is_mark(second))
+  require can_be_listed(first), can_be_listed(second), not (is_tone_mark(first) and is_mark(second))
   claim forms.is_decomposed([first, second])
 
   char_is_decomposed(first)
@@ -33,13 +48,13 @@ proof fn pair_is_decomposed(first: Int, second: Int) {
 }
 
 proof fn char_is_decomposed(char: Int) {
-  require is_familiar(char)
+  require can_be_listed(char)
   claim forms.is_decomposed([char])
   claim forms.normalize_spec(:nfd, [char]) == [char]
 }
 
 proof fn decomposing_changes_nothing(chars: [Int]) {
-  require forms.is_decomposed(chars), every char in chars { is_familiar(char) }
+  require forms.is_decomposed(chars), every char in chars { can_be_listed(char) }
   claim forms.normalize_spec(:nfd, chars) == chars
 
   if chars.size > 0 {
@@ -47,3 +62,22 @@ proof fn decomposing_changes_nothing(chars: [Int]) {
     char_is_decomposed(chars[chars.size - 1])
   }
 }
+
+// A printed number can be told apart from its word, and from any other number.
+pub proof fn number_reads_back(word: [Int], number: Int?) {
+  require is_well_formed(word), is_number(number)
+  claim (word + superscript_of(number)).filter(char => digit_value(char) is none) == word
+  claim (word + superscript_of(number))[word.size..] == superscript_of(number)
+
+  filter_all(word, char => digit_value(char) is none)
+  filter_none(superscript_of(number), char => digit_value(char) is none)
+}
+
+pub proof fn numbers_print_apart(a: Int?, b: Int?) {
+  require is_number(a), is_number(b)
+  claim if superscript_of(a) == superscript_of(b) { a == b }
+}
+
+pub spec fn is_number(number: Int?) -> Bool { 1 <= (number else 1) <= 99 }
+
+spec fn can_be_listed(char: Int) -> Bool { is_familiar(char) or digit_value(char) is not none }
