@@ -56,6 +56,7 @@ pub fn Headword.parse(decomposed: Str) -> Headword {
   var reading = Reading {}, previous = ' '
   spec var done: [Int] = []
   for char in spelling.chars {
+    // `done` is the start of the spelling.
     invariant done + utf8_chars(_rest) == utf8_chars(spelling)
 
     // What has been read is just what the characters so far would be as a word of their own.
@@ -145,7 +146,6 @@ pub proof fn only_duplicates_print_alike(a: Headword, b: Headword) {
   claim (a.text() == b.text()) == (a == b) by {
     orthography.number_reads_back(a.chars(), a.number)
     orthography.number_reads_back(b.chars(), b.number)
-    orthography.numbers_print_apart(a.number, b.number)
     utf8_back(a.spelling, b.spelling)
   }
 }

@@ -41,7 +41,6 @@ fn split_char(text: Str) -> (Str, Char)? {
   var start = text
   last = try start.next_back()
   proof utf8_chars_cut(text, start.size)
-  prove utf8_chars(text.bytes[start.size..]) == [Int(last)]
   (start, last)
 }
 

@@ -67,10 +67,7 @@ proof fn senses_add_up(senses: [Sense], lines: [Occurrence]) {
   require are_senses_of(senses, lines)
   claim source_count(senses) == lines.size
 
-  if glosses_in(lines).size > 0 {
-    first_senses_add_up(senses, lines, senses.size)
-    prove every one in lines { is_under(one, glosses_in(lines)[..senses.size]) }
-  }
+  if glosses_in(lines).size > 0 { first_senses_add_up(senses, lines, senses.size) }
 }
 
 proof fn first_senses_add_up(senses: [Sense], lines: [Occurrence], count: Int) {
@@ -81,6 +78,7 @@ proof fn first_senses_add_up(senses: [Sense], lines: [Occurrence], count: Int) {
   if count > 1 { first_senses_add_up(senses, lines, count - 1) }
 }
 
+// True if the line is a source of one of the first senses, which have these glosses.
 spec fn is_under(line: Occurrence, glosses: [Gloss]) -> Bool {
   if line.gloss is some(gloss) { glosses.has(gloss) } else { true }
 }

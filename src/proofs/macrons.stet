@@ -32,7 +32,7 @@ proof fn reading_loses_only_macrons(a: [Int], b: [Int]) {
   decreases a.size + b.size
 
   if a.last() == '\u{304}' {
-    macron_changes_nothing(a)
+    macron_changes_nothing(a)  // So the two still read alike without it.
     reading_loses_only_macrons(a[..a.size - 1], b)
   } else if b.last() == '\u{304}' {
     macron_changes_nothing(b)  // This mirrors the case above.
@@ -120,6 +120,8 @@ proof fn macron_meets_ascii(a: [Int], b: [Int], at: Int) {
   claim b.get(at) == '\u{304}' or (a.get(at) == '\u{304}' and (at == b.size or b[at] < 128))
 
   prove without_macrons(a) == without_macrons(a[..at]) + without_macrons(a[at..])
+
+  // The same goes for b, and the two start alike.
   prove without_macrons(b) == without_macrons(b[..at]) + without_macrons(b[at..])
   prove without_macrons(a[at..]) == without_macrons(b[at..])
 

@@ -63,19 +63,13 @@ proof fn decomposing_changes_nothing(chars: [Int]) {
   }
 }
 
-// A printed number can be told apart from its word, and from any other number.
+// A printed number can be told apart from its word.
 pub proof fn number_reads_back(word: [Int], number: Int?) {
   require is_well_formed(word), is_number(number)
   claim (word + superscript_of(number)).filter(char => digit_value(char) is none) == word
   claim (word + superscript_of(number))[word.size..] == superscript_of(number)
 
   filter_all(word, char => digit_value(char) is none)
-  filter_none(superscript_of(number), char => digit_value(char) is none)
-}
-
-pub proof fn numbers_print_apart(a: Int?, b: Int?) {
-  require is_number(a), is_number(b)
-  claim if superscript_of(a) == superscript_of(b) { a == b }
 }
 
 pub spec fn is_number(number: Int?) -> Bool { 1 <= (number else 1) <= 99 }
