@@ -1,7 +1,9 @@
 # Notes
 
 ## Open questions about the spec
-None.
+- **Should a report show a tab as a tab?** Reports show every control character as �, as they always
+  have. With `--glosses` most lines that are set aside have a tab, so `"coco�cocoa"` looks damaged
+  when it isn't.
 
 ## Rules that must always hold
 1. Words are in the order of the Yoruba alphabet, where gb, ẹ, ọ and ṣ are letters of their own.
@@ -57,4 +59,5 @@ None.
 - The report quotes the whole line, with the blanks at its ends. As in any report, a tab shows as �.
 - Each different gloss of a word gets a line, in the order in which they were first read. A word's
   bare lines merge into its first gloss, and it prints alone if it has none.
+- Quotation marks are ordinary text, so a spreadsheet cell with a line break in it is two lines.
 - "Listed" counts the lines that are printed.

@@ -27,7 +27,9 @@ A list is a UTF-8 file with one headword on each line. With no file, `sort` read
     ọkọ́ comes before ọkọ̀: the letters tie, and on letter 3 (ọ), high is before low in the tone order high,mid,low.
 
 - `--tones` sets the order of the tones for either command. The default is `low,mid,high`.
-- `sort --sources` follows each word with every file and line that had it, separated by tabs.
+- `sort --sources` follows each printed line with every file and line that was merged into it,
+  separated by tabs.
+- A headword may end in a homograph number from 1 to 99, as in ẹ̀rọ1 or ẹ̀rọ². It prints in superscript.
 - Words are printed precomposed (NFC). What's set aside, and the counts, go to standard error.
 - Save the list under a new name. In `sort list.txt new.txt > list.txt`, the shell empties list.txt
   before it's read, and its words are lost.
@@ -36,10 +38,28 @@ A list is a UTF-8 file with one headword on each line. With no file, `sort` read
 | Exit code | Meaning |
 |-|-|
 | 0 | Every headword has its place. |
-| 1 | Some were set aside: for an unfamiliar character, a mark on the wrong letter, two dots or two tones on one letter, or having no letters. The rest are listed. |
+| 1 | Some were set aside: for an unfamiliar character, a mark on the wrong letter, two dots or two tones on one letter, having no letters, or a gloss that's damaged or has a control character. The rest are listed. |
 | 2 | An option was wrong, a file couldn't be read, or Python couldn't start. There's no list. |
 | 3 | Python's answer failed its check, or the output couldn't be written. |
 | 101 | Python was killed or crashed. There's no list. |
+
+### Glosses
+With `sort --glosses`, a line's first tab ends its headword, and the rest is its gloss, in any
+language. So a spreadsheet can be saved as tab-separated UTF-8 text, and merged whole.
+
+    $ printf 'ọkọ̀\tvehicle\nilé\nẹ̀rọ2\tn.\tmachine\ngbogbo\n' > ade.txt
+    $ printf 'ọkọ̀\tboat\nilé\thouse\nẹ̀rọ²\tn.\tmachine\n' > bisi.txt
+    $ out/headwords sort --glosses ade.txt bisi.txt > list.txt
+    7 read: 5 listed, 2 merged, 0 set aside
+    $ cat list.txt
+    ẹ̀rọ²	n.	machine
+    gbogbo
+    ilé	house
+    ọkọ̀	vehicle
+    ọkọ̀	boat
+
+Each different gloss of a word gets a line, in the order in which they were first read, so name first
+the list that has the main senses. A line with no gloss merges into its word's first gloss.
 
 ## The order
 Each step counts only if all those above it tie, and within a step the leftmost difference decides.
@@ -50,41 +70,52 @@ Each step counts only if all those above it tie, and within a step the leftmost 
 3. **Hyphens and spaces:** iléìwé, ilé ìwé, ilé-ìwé.
 4. **Capitals:** ọ̀ṣun, Ọ̀ṣun.
 5. **Macrons:** nkọ, n̄kọ.
+6. **Homograph numbers:** ọkọ, ọkọ¹, ọkọ², ọkọ¹⁰.
 
-Words are merged only if they tie on all five. NOTES.md has the finer points, and the open questions.
+Words are merged only if they tie on all six. NOTES.md has the finer points.
 
 ## What's proved, checked and tested
 **Proved,** for any input and whatever decomposed text Python returns, when a command runs to its end
 (exit code 0 or 1):
 - **Reading.** `sort` reads each file once, and keeps every line that isn't blank, with its number.
-- **Setting aside.** A line is listed if its decomposed text is a well-formed Yoruba word, and is
-  otherwise set aside for the first thing that's wrong with it. Text with an unfamiliar character is
-  never listed. src/orthography.stet says what's well formed, apart from the code.
-- **Letters and tones.** A word's letters, tones, hyphens, spaces and capitals are the ones in that
-  text, with gb, ẹ, ọ and ṣ as letters of their own.
-- **Merging.** Two lines are merged just when that text is identical, counting both kinds of underdot
-  as one. So words whose tone marks differ there are never merged.
-- **Order.** The list follows all five steps above, with the tones ranked as the editors chose. The
-  same words give the same order, whichever files they came in, in what order and how often.
-- **Printing.** `sort` prints each entry once, in that order, and two different entries never print as
+- **Setting aside.** A line is listed if, in its decomposed text, the headword is a well-formed Yoruba
+  word with or without a number, and any gloss has no U+FFFD and no control character but tabs. It's
+  otherwise set aside for the first thing that's wrong with it. A headword with an unfamiliar
+  character is never listed. src/orthography.stet says what's well formed, apart from the code.
+- **Letters and tones.** A word's letters, tones, hyphens, spaces, capitals and number are the ones
+  in that text, with gb, ẹ, ọ and ṣ as letters of their own.
+- **Merging.** Two headwords are one word just when their text is identical, counting both kinds of
+  underdot as one, and both kinds of digit. So words whose tone marks or numbers differ there are
+  never merged, whatever their glosses are.
+- **Glosses.** Each gloss of a line that isn't set aside is printed beside that line's word and
+  number, trimmed and precomposed but otherwise unchanged. A word's different glosses get one line
+  each, in the order first read, and its bare lines merge into the first. `--sources` gives just the
+  places of the lines that were merged, in the order read.
+- **Order.** The list follows all six steps above, with the tones ranked as the editors chose. The
+  same words come in the same order, whatever their glosses are, whichever files they came in, in what
+  order and how often.
+- **Printing.** `sort` prints each entry once, in that order, and two different words never print as
   the same text. Before that, it reports each line that's set aside, with its file and number, and
   the four true counts. Its result is 0 just when nothing was set aside.
 - **Explaining.** `explain` names first the word that `sort` lists first. The reason that it picks is
   the step that decides, and is true of the two words in that order.
 
-**Checked on every run:** Python returns one word for each that it's given, and normalizing them a
-second time changes nothing. It's proved that no command can use a word without that check.
+**Checked on every run:** Python returns one line for each that it's given, and normalizing them a
+second time changes nothing. It's proved that no command can use a word or a gloss without
+that check.
 
 **Only tested,** since the proofs stop here:
 - That Python decomposes each line correctly, so that each way of typing a word gives the same text
   and no character is lost. A wrong answer that stayed the same a second time would pass the check.
 - Putting a reason into English: what follows "is set aside:" and "comes before …:", including the
-  letters and positions named there, and what `explain` says of two words that are the same.
-- That precomposing a word puts no tab or line break in it, so that a list reads back as itself.
-- Reading the command line, including `--tones`, and exiting with the command's result.
+  letters, positions and numbers named there, and what `explain` says of two words that are the same.
+- That precomposing puts no tab in a word, and no line break in a word or a gloss, and that a list
+  sorted again with the same options comes back unchanged.
+- Reading the command line, including `--tones` and `--glosses`, and exiting with the command's result.
 - That good input does run to the end, and the messages and exit codes when a run stops early.
 
-test/large.py compares the built program with a plain model on 200,000 lines. test/spellings.py does
-so on every character that Python's Unicode defines, and on every short run of awkward letters and
-marks. test/long_lines.py checks that no kind of very long line holds up a run. A million lines
-took 3 to 4 seconds and 800 MB.
+test/large.py compares the built program with a plain model on 200,000 lines, and on 50,000 with
+glosses. test/spellings.py does so on every character that Python's Unicode defines, in a headword and
+in a gloss, and on every short run of awkward letters, marks and digits. test/long_lines.py checks
+that no kind of very long line holds up a run. A million lines took under 6 seconds and 1 GB, and with
+glosses about 8 seconds and 1.1 GB.
