@@ -1,9 +1,9 @@
 # Notes
 
 ## Open questions about the spec
-- **Should a report show a tab as a tab?** Reports show every control character as �, as they always
-  have. With `--glosses` most lines that are set aside have a tab, so `"coco�cocoa"` looks damaged
-  when it isn't.
+- **Should a later title line that differs from the one at the top change the exit code?** If a list
+  has no titles, `--titles` takes its first headword for them. So that it doesn't silently disappear
+  (rule 4), the line is reported. It isn't counted, and the exit code stays 0, so a script won't notice.
 
 ## Rules that must always hold
 1. Words are in the order of the Yoruba alphabet, where gb, ẹ, ọ and ṣ are letters of their own.
@@ -12,21 +12,25 @@
 3. A word lands in the same place however its marks and number were typed, whichever list it came
    in, and whatever its glosses are.
 4. Nothing silently disappears. Each headword is in the list, or set aside with its line number.
+   A title line prints the same as the one at the top, or is reported with its line number.
 5. An explanation never disagrees with the list.
-6. No word or gloss is listed unless normalizing it a second time changed nothing.
+6. No word, gloss or title line is listed unless normalizing it a second time changed nothing.
 7. A well-formed word is always listed, unless its gloss sets its line aside. A word with an
-   unfamiliar character never is. Digits are unfamiliar, except in a homograph number.
+   unfamiliar character never is. Digits are unfamiliar, except in a homograph number. A title line
+   holds no word or gloss.
 8. Two different entries never print as the same text.
 9. With `--glosses`, every gloss is printed beside the very word and number that it came with, or
    its line is set aside.
 10. A list printed without `--sources`, and sorted again with the same options, comes back unchanged.
+11. With `--titles`, one title line at most is printed in the list, and it comes before every entry.
+    Without it, no line is a title line.
 
 ## Other rules
 - In a headword, the vertical line below (e̩, U+0329) is the underdot, and is printed as it.
 - The tones are low (grave), mid (no mark, or a macron) and high (acute). A caron, a circumflex, a
   tilde or an apostrophe in a headword sets it aside.
-- If normalizing a second time changes a word or a gloss, the run stops, names the line and prints no
-  list. Python's answer is checked no further.
+- If normalizing a second time changes any line, the run stops, names the line and prints no list.
+  Python's answer is checked no further.
 - A g and a b with a hyphen or a space between them are two letters.
 - A macron is kept, so n̄ and n are two headwords, though both have the mid tone.
 - Spaces, tabs, page breaks (form feeds) and CRs around a headword are dropped, and a line with
@@ -39,6 +43,8 @@
   headword, but they count in line numbers.
 - UTF-16 lists, and lists with CR alone for their line ends, aren't read: their lines are set aside.
   So is a word after a byte-order mark in the middle of a list.
+- A report shows control characters and direction marks as �, but a tab in a line that's set aside or
+  left out shows as a tab. A tab in a file's name, or in the message that stops a run, shows as �.
 
 ### Homograph numbers
 - A headword may end in a number from 1 to 99, with no leading zero, directly after its last letter
@@ -56,8 +62,19 @@
 - A gloss that isn't UTF-8, or has U+FFFD or a control character other than a tab, sets its line
   aside. The control characters are U+0000 to U+001F and U+007F to U+009F, so the joiners and
   direction marks that some scripts need are kept. A fault in the headword is reported first.
-- The report quotes the whole line, with the blanks at its ends. As in any report, a tab shows as �.
+- The report quotes the whole line, with the blanks at its ends.
 - Each different gloss of a word gets a line, in the order in which they were first read. A word's
   bare lines merge into its first gloss, and it prints alone if it has none.
 - Quotation marks are ordinary text, so a spreadsheet cell with a line break in it is two lines.
 - "Listed" counts the lines that are printed.
+
+### Title lines
+- With `sort --titles`, each list's first line that isn't blank is its title line, even if it's then
+  set aside. A list that's named twice has its title line both times.
+- A title line loses the spaces, tabs, page breaks and CRs at its end, and none at its start. The rest
+  is precomposed, or set aside, just as a gloss is, even if another title line is already at the top.
+- A report quotes a title line whole, with or without `--glosses`.
+- A later title line that would print differently from the one at the top is reported as left out,
+  after the lines that are set aside and before the counts.
+- If the title line at the top itself begins with U+FEFF, a byte-order mark is printed before it.
+  Otherwise the next sort would take that character for one, and drop it (rule 10).
