@@ -167,7 +167,7 @@ test "digits that aren't a homograph number are set aside, and so is a tab" with
         -:6: "ilé1²" is set aside: unfamiliar character 1 (U+0031)
         -:7: "7" is set aside: unfamiliar character 7 (U+0037)
         -:8: "il2é" is set aside: unfamiliar character 2 (U+0032)
-        -:9: "ilé\u{fffd}house" is set aside: unfamiliar character U+0009
+        -:9: "ilé\thouse" is set aside: unfamiliar character U+0009
         10 read: 1 listed, 0 merged, 9 set aside
 
         """,
@@ -249,10 +249,10 @@ test "a line with no headword or a bad gloss is set aside, and quoted whole" wit
       exit_code: 1,
       stdout: "oko\tfarm\n",
       stderr: """
-        -:1: "\u{fffd}farm" is set aside: it has no letters
-        -:3: "coco\u{fffd}cocoa" is set aside: unfamiliar character c (U+0063)
-        -:4: "ilé\u{fffd}house\u{fffd}odò\u{fffd}river" is set aside: unfamiliar character U+000D
-        -:6: "omi\u{fffd}wat\u{fffd}r" is set aside: it's damaged, or wasn't saved as UTF-8
+        -:1: "\tfarm" is set aside: it has no letters
+        -:3: "coco\tcocoa" is set aside: unfamiliar character c (U+0063)
+        -:4: "ilé\thouse\u{fffd}odò\triver" is set aside: unfamiliar character U+000D
+        -:6: "omi\twat\u{fffd}r" is set aside: it's damaged, or wasn't saved as UTF-8
         5 read: 1 listed, 0 merged, 4 set aside
 
         """,
@@ -283,6 +283,7 @@ test "there's no list if normalizing a second time changes a gloss" with scenari
 test "explain takes no glosses" with scenarios {
   with_tool(() => {
     expect run_command("explain --glosses ba be").exit_code == 2
-    expect run_command("explain 'ba\tmeet' be").stderr.ends_with("unfamiliar character U+0009\n")
+    expect run_command("explain 'ba\tmeet' be").stderr
+      == "word:1: \"ba\tmeet\" is set aside: unfamiliar character U+0009\n"
   })
 }

@@ -46,12 +46,12 @@ fn sources_text(places: [Place]) -> Text {
 
 pub fn set_aside_text(set_aside: [SetAside]) -> Text {
   claim result == set_aside.flat_map(
-    aside => "{line_text(aside.line)} is set aside: {problem_text(aside.problem)}\n".bytes
+    aside => "{tabbed_line_text(aside.line)} is set aside: {problem_text(aside.problem)}\n".bytes
   )
 
   var text = ""
   for aside in set_aside {
-    text.add("{line_text(aside.line)} is set aside: {problem_text(aside.problem)}\n")
+    text.add("{tabbed_line_text(aside.line)} is set aside: {problem_text(aside.problem)}\n")
   }
 
   text
@@ -71,6 +71,14 @@ pub spec fn counts(lines: [Line], entries: [Entry], set_aside: [SetAside]) -> [u
   "{lines.size} read: {listed} listed, {merged} merged, {set_aside.size} set aside\n"
 }
 
+// Quotes a line with its tabs as tabs, so that a spreadsheet's row doesn't look damaged.
+fn tabbed_line_text(line: Line) -> Text {
+  claim result == "{place_text(line.place)}: \"{printable_cells(line.text)}\""
+
+  "{place_text(line.place)}: \"{printable_cells(line.text)}\""
+}
+
+// Quotes a line for the message that stops a run, which can't hold a tab.
 pub fn line_text(line: Line) -> Text {
   claim result == "{place_text(line.place)}: \"{printf.replace_control_chars(line.text)}\""
 
@@ -102,6 +110,25 @@ fn char_text(char: Char) -> Text {
 
 // Contributors' text and file names mustn't be able to control a terminal, or add a line.
 fn printable(text: Str) -> Text { printf.replace_control_chars(text) }
+
+fn printable_cells(row: Str) -> Text {
+  claim result.chars.remaining()
+    == row.chars.remaining()
+      .map(char => if char == '\t' or not char.is_unsafe_to_print() { char } else { '\u{fffd}' })
+
+  var text = ""
+  for char in row.chars {
+    text.push_char(if char.is_unsafe_to_print() and char != '\t' { '\u{fffd}' } else { char })
+  }
+
+  text
+}
+
+test printable_cells {
+  ""                         => ""
+  "\ta\t\tb\t"               => "\ta\t\tb\t"
+  "\r\t\n\x1b\u{85}\u{202e}" => "\u{fffd}\t\u{fffd}\u{fffd}\u{fffd}\u{fffd}"
+}
 
 test problem_text {
   :unfamiliar('c')           => "unfamiliar character c (U+0063)"
