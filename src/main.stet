@@ -11,7 +11,8 @@ import ./report
 import ./tone_order { ToneOrder, low_mid_high }
 import ./word_list { Format, Line }
 
-// In every command, words and glosses are only made from text that normalizing again left alone.
+// In every command, words, glosses and titles are only made from text that normalizing again left
+// alone.
 claim never uses Headword.parse except [word_list.sift]
 claim never uses Gloss.parse except [word_list.sift]
 
@@ -33,6 +34,7 @@ type Command =
 
 data SortOptions {
   glosses: Bool,  // keep what follows a headword's tab as its gloss
+  titles: Bool,   // take each list's first line as column titles, and keep the first at the top
   sources: Bool,  // follow each word with the files and lines that it came from
 }
 
@@ -46,9 +48,9 @@ const no_result: u8 = 3
 type Failure { exit_code: u8, message: Text }
 
 // Reads standard input if there are no files.
-fn read_lists(files: [cli.FileOrDash], format: Format) -> List<Line> {
+fn read_lists(files: [cli.FileOrDash], format: Format, has_titles: Bool) -> List<Line> {
   // Each file is read once, in order and under its own name, and all of its lines are kept.
-  claim before read_list(name, path, _) {
+  claim before read_list(name, path, _, _) {
     if files.get(read_list.calls.size) is some(file) {
       name == file.text() and path == file.path()
     } else {
@@ -56,7 +58,7 @@ fn read_lists(files: [cli.FileOrDash], format: Format) -> List<Line> {
     }
   }
 
-  claim before read_list(_, _, read_as) { read_as == format }
+  claim before read_list(_, _, read_as, titled) { read_as == format and titled == has_titles }
 
   claim if succeeds {
     read_list.calls.size == max(files.size, 1) and read_list never failed
@@ -66,13 +68,16 @@ fn read_lists(files: [cli.FileOrDash], format: Format) -> List<Line> {
     result == read_list.calls.flat_map(call => call.result else [])
   }
 
-  if files.is_empty() { return read_list("-", none, format) }
+  if files.is_empty() { return read_list("-", none, format, has_titles) }
   var lines = List<Line>()
-  for file in files { lines.append(read_list(file.text(), file.path(), format)) }
+  for file in files {
+    lines.append(read_list(file.text(), file.path(), format, has_titles))
+  }
+
   lines
 }
 
-fn read_list(name: Str, path: Path?, format: Format) -> List<Line> {
+fn read_list(name: Str, path: Path?, format: Format, has_titles: Bool) -> List<Line> {
   claim before io.reader_or_stdin(opened) { opened == path }
   claim before io.Reader.read_all(reader, _) {
     any io.reader_or_stdin(_) returned opened { identical(opened, reader) }
@@ -80,7 +85,7 @@ fn read_list(name: Str, path: Path?, format: Format) -> List<Line> {
 
   claim if succeeds {
     any io.Reader.read_all(_, _) returned contents {
-      word_list.are_lines_of(result, name, contents, format)
+      word_list.are_lines_of(result, name, contents, format, has_titles)
     }
   }
 
@@ -88,7 +93,7 @@ fn read_list(name: Str, path: Path?, format: Format) -> List<Line> {
     fail Failure { exit_code: bad_input, message: "{e}" }
   }
 
-  word_list.number_lines(name, contents, format)
+  word_list.number_lines(name, contents, format, has_titles)
 }
 
 fn decompose(lines: [Line]) -> List<Text> {
@@ -126,19 +131,20 @@ spec fn printed_errors() -> [u8] { Stderr.write.calls.flat_map(call => call.args
 fn sort(files: [cli.FileOrDash], options: SortOptions, order: ToneOrder) -> u8 {
   // What it prints is the dictionary of the lines that it read, and an account of all the others.
   claim if succeeds {
-    last read_lists(named, read_as) returned read
+    last read_lists(named, read_as, titled) returned read
       and identical(named, files)
       and (read_as is :glossed) == options.glosses
+      and titled == options.titles
       and last decompose(asked) returned decomposed
       and asked == read
       and last word_list.sift(_, _, _) returned parts
       and parts.is_of(read, decomposed, read_as)
       and last dictionary.compile(_, _) returned listed
       and dictionary.is_dictionary(listed, parts.found, order)
-      and io.printed() == report.list_text(listed, options.sources).bytes
+      and io.printed() == report.list_text(parts.titles, listed, options.sources).bytes
       and printed_errors()
         == report.set_aside_text(parts.set_aside).bytes
-          + report.counts(read, listed, parts.set_aside)
+          + report.counts(read, parts.titles, listed, parts.set_aside)
       and result == if parts.set_aside.is_empty() { 0 } else { 1 }
   }
 
@@ -146,13 +152,13 @@ fn sort(files: [cli.FileOrDash], options: SortOptions, order: ToneOrder) -> u8 {
   claim before Stdout.write(_) { Stderr.write returned :done }
 
   format: Format = if options.glosses { :glossed } else { :plain }
-  lines = read_lists(files, format)
+  lines = read_lists(files, format, options.titles)
   sifted = word_list.sift(lines, decompose(lines), format)
   entries = dictionary.compile(sifted.found, order)
 
   proof dictionary.merged_lines_add_up(entries)
   print_error(report.set_aside_text(sifted.set_aside) + report.counts_text(sifted, entries))
-  print(report.list_text(entries, options.sources))
+  print(report.list_text(sifted.titles, entries, options.sources))
   if sifted.set_aside.is_empty() { 0 } else { needs_editor }
 }
 

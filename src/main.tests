@@ -287,3 +287,116 @@ test "explain takes no glosses" with scenarios {
       == "word:1: \"ba\tmeet\" is set aside: unfamiliar character U+0009\n"
   })
 }
+
+test "--titles keeps the first title line at the top, and counts none" with scenarios {
+  files: List<(Str, [u8])> = [
+    ("ade.txt", "Headword\tMeaning\nọkọ̀\tvehicle\nilé\thouse\n"),
+    ("bisi.txt", "Headword\tMeaning\nẹja\tfish\nilé\thouse\n"),
+  ]
+
+  scenarios.run(main, autostart: false, files: files, () => {
+    expect run_command("sort --glosses --titles ade.txt bisi.txt") == CommandResult {
+      stdout: "Headword\tMeaning\nẹja\tfish\nilé\thouse\nọkọ̀\tvehicle\n",
+      stderr: "4 read: 3 listed, 1 merged, 0 set aside\n",
+    }
+
+    expect run_command("sort --glosses --titles ade.txt ade.txt") == CommandResult {
+      stdout: "Headword\tMeaning\nilé\thouse\nọkọ̀\tvehicle\n",
+      stderr: "4 read: 2 listed, 2 merged, 0 set aside\n",
+    }
+  })
+}
+
+test "a title line is precomposed and has no sources, and a blank list has none" with scenarios {
+  precomposed = "\u{1ecc}\u{300}r\u{1ecd}\u{300}\t\u{cc}tum\u{1ecd}\u{300}"
+  separate = "O\u{323}\u{300}ro\u{323}\u{300}\tI\u{300}tumo\u{323}\u{300}"
+  files: List<(Str, [u8])> = [
+    ("empty.txt", "\n \n"),
+    ("ade.txt", "\u{feff}\r\n{separate}\t\r\nomi\twater\r\n"),
+    ("bisi.txt", "{precomposed}\nomi\twater\najá\tdog\n"),
+  ]
+
+  scenarios.run(main, autostart: false, files: files, () => {
+    expect run_command("sort --glosses --titles --sources empty.txt ade.txt bisi.txt")
+      == CommandResult {
+        stdout: "{precomposed}\najá\tdog\tbisi.txt:3\nomi\twater\tade.txt:3\tbisi.txt:2\n",
+        stderr: "3 read: 2 listed, 1 merged, 0 set aside\n",
+      }
+  })
+}
+
+test "--titles needs no --glosses, and a title's digits stay as they are" with scenarios {
+  with_tool(() => {
+    expect run_command("sort --titles --tones high,mid,low", input: "Column1\nbà\nbá2\nba\n")
+      == CommandResult {
+        stdout: "Column1\nbá²\nba\nbà\n",
+        stderr: "3 read: 3 listed, 0 merged, 0 set aside\n",
+      }
+  })
+}
+
+test "a title line keeps a tab at its start, and needs no entry after it" with scenarios {
+  command = each("sort --glosses --titles", "sort --titles")
+  with_tool(() => {
+    expect run_command(command, input: "\tPart of speech\tMeaning (English) \n") == CommandResult {
+      stdout: "\tPart of speech\tMeaning (English)\n",
+      stderr: "0 read: 0 listed, 0 merged, 0 set aside\n",
+    }
+  })
+}
+
+test "a damaged title line is set aside, whether it's read first or later" with scenarios {
+  damage = each(concat(["\u{fffd}"]), concat([[0xe9]]))
+  damaged = concat(["Entr", damage, "e\tSens\nomi\teau\n"])
+  files: List<(Str, [u8])> = [("ade.txt", damaged), ("bisi.txt", "Entrée\tSens\nilé\tmaison\n")]
+  names = each("ade.txt bisi.txt", "bisi.txt ade.txt")
+  scenarios.run(main, autostart: false, files: files, () => {
+    expect run_command("sort --glosses --titles {names}") == CommandResult {
+      exit_code: 1,
+      stdout: "Entrée\tSens\nilé\tmaison\nomi\teau\n",
+      stderr: """
+        ade.txt:1: "Entr\u{fffd}e\tSens" is set aside: it's damaged, or wasn't saved as UTF-8
+        3 read: 2 listed, 0 merged, 1 set aside
+
+        """,
+    }
+  })
+}
+
+test "the lines below a title line keep their numbers" with scenarios {
+  input = "Headword\tMeaning\ncoco\tcocoa\noko\tfarm\n"
+  with_tool(() => {
+    expect run_command("sort --glosses --titles", input: input) == CommandResult {
+      exit_code: 1,
+      stdout: "Headword\tMeaning\noko\tfarm\n",
+      stderr: "-:2: \"coco\tcocoa\" is set aside: unfamiliar character c (U+0063)\n"
+        + "2 read: 1 listed, 0 merged, 1 set aside\n",
+    }
+  })
+}
+
+test "without --titles, the first line is sorted like any other" with scenarios {
+  input = "Headword\tMeaning\najá\tdog\nilé\thouse\rodò\triver\n"
+  with_tool(() => {
+    expect run_command("sort --glosses", input: input) == CommandResult {
+      exit_code: 1,
+      stdout: "ajá\tdog\nHeadword\tMeaning\n",
+      stderr: "-:3: \"ilé\thouse\u{fffd}odò\triver\" is set aside: unfamiliar character U+000D\n"
+        + "3 read: 2 listed, 0 merged, 1 set aside\n",
+    }
+  })
+}
+
+test "there's no list if normalizing a second time changes a title line" with scenarios {
+  Normalizer.decompose.answer_next(["Entr\u{e9}e", "a"])
+  with_tool(() => {
+    expect run_command("sort --titles", input: "Entr\u{e9}e\na") == CommandResult {
+      exit_code: 3,
+      stderr: "headwords: -:1: \"Entr\u{e9}e\" changed when it was normalized again\n",
+    }
+  })
+}
+
+test "explain takes no titles" with scenarios {
+  with_tool(() => { expect run_command("explain --titles ba be").exit_code == 2 })
+}

@@ -3,12 +3,15 @@ import printf
 import unicode
 import ./dictionary { Entry, Place, Sense }
 import ./headword { Headword, Problem }
-import ./word_list { Line, SetAside, Sifted }
+import ./word_list { Line, SetAside, Sifted, Title }
 
-pub fn list_text(entries: [Entry], shows_sources: Bool) -> Text {
-  claim result == entries.flat_map(entry => entry_text(entry, shows_sources).bytes)
+pub fn list_text(titles: [Title], entries: [Entry], shows_sources: Bool) -> Text {
+  // Only the first title line is printed, and it comes before every entry.
+  spec top = if titles is [first, ..] { "{first.text}\n" } else { "" }
+  claim result == top.bytes + entries.flat_map(entry => entry_text(entry, shows_sources).bytes)
 
   var text = ""
+  if titles.first() is some(title) { text.add("{title.text}\n") }
   for entry in entries { text.add(entry_text(entry, shows_sources)) }
   text
 }
@@ -65,10 +68,17 @@ pub fn counts_text(sifted: Sifted, entries: [Entry]) -> Text {
 }
 
 // Each sense is a line of the list. A line was merged if it's a source of one, and not the first.
-pub spec fn counts(lines: [Line], entries: [Entry], set_aside: [SetAside]) -> [u8] {
+// A title line only counts if it's set aside.
+pub spec fn counts(
+  lines: [Line],
+  titles: [Title],
+  entries: [Entry],
+  set_aside: [SetAside],
+) -> [u8] {
+  read = lines.size - titles.size
   listed = entries.sum(entry => entry.senses.size)
   merged = entries.sum(entry => entry.senses.sum(sense => sense.places.size - 1))
-  "{lines.size} read: {listed} listed, {merged} merged, {set_aside.size} set aside\n"
+  "{read} read: {listed} listed, {merged} merged, {set_aside.size} set aside\n"
 }
 
 // Quotes a line with its tabs as tabs, so that a spreadsheet's row doesn't look damaged.

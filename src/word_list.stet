@@ -1,4 +1,6 @@
-// Divides the lines of contributors' lists into headwords and those that an editor has to look at.
+// Divides the lines of contributors' lists into headwords, title lines and those that an editor has
+// to look at.
+import unicode/forms
 import ./dictionary { Occurrence, Place }
 import ./gloss { Gloss }
 import ./headword { Headword, Problem }
@@ -7,26 +9,38 @@ import ./orthography { has_problem, has_stranger, is_headword, word_chars }
 // Whether a tab in a line ends its headword and begins a gloss.
 pub type Format = plain | glossed
 
-pub data Line { place: Place, text: Text }
+pub data Line { place: Place, text: Text, is_title: Bool = false }
 
 // Returns the lines of a list that aren't blank.
-pub fn number_lines(list_name: Str, contents: [u8], format: Format) -> List<Line> {
-  claim are_lines_of(result, list_name, contents, format)
+pub fn number_lines(
+  list_name: Str,
+  contents: [u8],
+  format: Format,
+  has_titles: Bool,
+) -> List<Line> {
+  claim are_lines_of(result, list_name, contents, format, has_titles)
 
   rows = (contents.strip_prefix("\u{feff}") else contents).lines()
   var lines = List<Line>()
   for index, row in rows {
-    invariant are_numbered(lines, list_name, rows_of(contents), format, index)
+    invariant are_numbered(lines, list_name, rows_of(contents), format, has_titles, index)
 
     place = Place { list_name, line_number: index + 1 }
-    if Line.read(row, place, format) is some(line) { lines.push(line) }
+    is_title = has_titles and lines.is_empty()
+    if Line.read(row, place, format, is_title) is some(line) { lines.push(line) }
   }
 
   lines
 }
 
-pub spec fn are_lines_of(lines: [Line], list_name: Str, contents: [u8], format: Format) -> Bool {
-  are_numbered(lines, list_name, rows_of(contents), format, rows_of(contents).size)
+pub spec fn are_lines_of(
+  lines: [Line],
+  list_name: Str,
+  contents: [u8],
+  format: Format,
+  has_titles: Bool,
+) -> Bool {
+  are_numbered(lines, list_name, rows_of(contents), format, has_titles, rows_of(contents).size)
 }
 
 // The rows that a text editor shows, blank or not.
@@ -40,6 +54,7 @@ spec fn are_numbered(
   list_name: Str,
   rows: [List<u8>],
   format: Format,
+  has_titles: Bool,
   count: Int,
 ) -> Bool {
   require count <= rows.size
@@ -48,39 +63,52 @@ spec fn are_numbered(
   lines.size == indexes.size and every nth, at in indexes {
     lines[nth].place.list_name == list_name
       and lines[nth].place.line_number == at + 1
-      and lines[nth].text
-        == if format is :glossed { rows[at].utf8_lossy() } else { rows[at].trim().utf8_lossy() }
+      and lines[nth].is_title == (has_titles and nth == 0)
+      and if format is :glossed or lines[nth].is_title {
+        lines[nth].text == rows[at].utf8_lossy()
+      } else {
+        lines[nth].text == rows[at].trim().utf8_lossy()
+      }
   }
 }
 
 // Returns none for a blank line. Bytes that aren't UTF-8 become U+FFFD, which is unfamiliar, so
 // their line is set aside like any other.
-fn Line.read(bytes: [u8], take place: Place, format: Format) -> Line? {
+fn Line.read(bytes: [u8], take place: Place, format: Format, is_title: Bool = false) -> Line? {
   trimmed = bytes.trim()
   if trimmed.is_empty() { return none }
 
   // A glossed line is kept whole, since a tab at its start means that it has no headword.
-  kept = if format is :glossed { bytes } else { trimmed }
-  Line { place, text: kept.utf8_lossy() }
+  // So is a title line, whose first column may have no title.
+  kept = if format is :glossed or is_title { bytes } else { trimmed }
+  Line { place, text: kept.utf8_lossy(), is_title }
 }
 
 pub data SetAside { line: Line, problem: Problem }
-pub data Sifted { found: List<Occurrence> = [], set_aside: List<SetAside> = [] }
+
+// A title line that isn't set aside, and its text as it would be printed.
+pub data Title { line: Line, text: Text }
+
+pub data Sifted {
+  found: List<Occurrence> = [],
+  titles: List<Title> = [],
+  set_aside: List<SetAside> = [],
+}
 
 // `decomposed` has the decomposed text of each line.
 pub fn sift(lines: [Line], decomposed: [Text], format: Format) -> Sifted {
   require decomposed.size == lines.size
 
-  // Each line goes one way or the other, with its place, and none goes both.
+  // Each line goes just one of the three ways, with its place.
   claim every at, line in lines { accounts_for(result, line, decomposed[at], format) }
-  claim result.found.size + result.set_aside.size == lines.size
+  claim result.found.size + result.titles.size + result.set_aside.size == lines.size
 
-  // The well-formed lines are found, and the others are set aside for their true reasons.
+  // The well-formed lines are kept, and the others are set aside for their true reasons.
   claim result.is_of(lines, decomposed, format)
 
   // A word with an unfamiliar character always reaches an editor.
   claim every at, line in lines {
-    if has_stranger(headword_in(decomposed[at], format)) {
+    if not line.is_title and has_stranger(headword_in(decomposed[at], format)) {
       result.set_aside.any(aside => aside.line == line)
     }
   }
@@ -88,19 +116,26 @@ pub fn sift(lines: [Line], decomposed: [Text], format: Format) -> Sifted {
   var sifted = Sifted {}
   for index, line in lines {
     invariant are_found(sifted.found, lines, decomposed, format, index)
+    invariant are_titles(sifted.titles, lines, decomposed, format, index)
     invariant are_set_aside(sifted.set_aside, lines, decomposed, format, index)
 
     proof orthography.stranger_spoils_word(headword_in(decomposed[index], format))
-    one = parse_line(decomposed[index], line.place, format) catch problem {
+    {
+      if line.is_title {
+        sifted.titles.push(Title { line, text: parse_title(decomposed[index]) })
+      } else {
+        sifted.found.push(parse_line(decomposed[index], line.place, format))
+      }
+    } catch problem {
       sifted.set_aside.push(SetAside { line, problem })
-      continue
     }
-
-    sifted.found.push(one)
   }
 
   sifted
 }
+
+// A title line may be in any language, so it's read as a gloss is.
+fn parse_title(decomposed: Str) -> Text { Gloss.parse(decomposed.trim_end()).text }
 
 // A line is decomposed whole and only cut here, so a gloss can't get parted from its word.
 fn parse_line(decomposed: Str, place: Place, format: Format) -> Occurrence {
@@ -153,18 +188,26 @@ spec fn is_first_problem(problem: Problem, line: Str, format: Format) -> Bool {
   gloss.has_problem(utf8_chars(gloss_in(line, format)), problem)
 }
 
+spec fn is_kept(line: Line, decomposed: Str, format: Format) -> Bool {
+  if not line.is_title { return is_well_formed(decomposed, format) }
+  gloss.is_sound(utf8_chars(decomposed.trim_end()))
+}
+
 spec fn accounts_for(sifted: Sifted, line: Line, decomposed: Str, format: Format) -> Bool {
   sifted.found.any(one => one.place == line.place and is_read_from(one, decomposed, format))
+    or (line.is_title and sifted.titles.any(title => title.line == line))
     or sifted.set_aside.any(aside => aside.line == line)
 }
 
 pub spec fn Sifted.is_of(self, lines: [Line], decomposed: [Text], format: Format) -> Bool {
   decomposed.size == lines.size
     and are_found(@found, lines, decomposed, format, lines.size)
+    and are_titles(@titles, lines, decomposed, format, lines.size)
     and are_set_aside(@set_aside, lines, decomposed, format, lines.size)
 }
 
-// True if `found` has just the well-formed lines among the first `count`, in order.
+// True if `found` has just the well-formed lines among the first `count`, in order, and no title
+// line.
 spec fn are_found(
   found: [Occurrence],
   lines: [Line],
@@ -174,9 +217,29 @@ spec fn are_found(
 ) -> Bool {
   require count <= lines.size and count <= decomposed.size
 
-  indexes = range_list(0, count).filter(at => is_well_formed(decomposed[at], format))
+  indexes = range_list(0, count)
+    .filter(at => not lines[at].is_title and is_kept(lines[at], decomposed[at], format))
   found.size == indexes.size and every nth, at in indexes {
     found[nth].place == lines[at].place and is_read_from(found[nth], decomposed[at], format)
+  }
+}
+
+// True if `titles` has just the sound title lines among them, trimmed at the end and precomposed.
+spec fn are_titles(
+  titles: [Title],
+  lines: [Line],
+  decomposed: [Text],
+  format: Format,
+  count: Int,
+) -> Bool {
+  require count <= lines.size and count <= decomposed.size
+
+  indexes = range_list(0, count)
+    .filter(at => lines[at].is_title and is_kept(lines[at], decomposed[at], format))
+  titles.size == indexes.size and every nth, at in indexes {
+    titles[nth].line == lines[at]
+      and utf8_chars(titles[nth].text)
+        == forms.normalize_spec(:nfc, utf8_chars(decomposed[at].trim_end()))
   }
 }
 
@@ -190,8 +253,13 @@ spec fn are_set_aside(
 ) -> Bool {
   require count <= lines.size and count <= decomposed.size
 
-  indexes = range_list(0, count).filter(at => not is_well_formed(decomposed[at], format))
+  indexes = range_list(0, count).filter(at => not is_kept(lines[at], decomposed[at], format))
   asides.size == indexes.size and every nth, at in indexes {
-    asides[nth].line == lines[at] and is_first_problem(asides[nth].problem, decomposed[at], format)
+    asides[nth].line == lines[at]
+      and if lines[at].is_title {
+        gloss.has_problem(utf8_chars(decomposed[at].trim_end()), asides[nth].problem)
+      } else {
+        is_first_problem(asides[nth].problem, decomposed[at], format)
+      }
   }
 }

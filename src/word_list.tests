@@ -3,7 +3,7 @@ import ./samples { word }
 fn place(line_number: Int) -> Place { Place { list_name: "a", line_number } }
 
 fn numbered(contents: Str) -> List<Text> {
-  number_lines("a", contents, :plain)
+  number_lines("a", contents, :plain, has_titles: false)
     .map(line => "{line.place.list_name}:{line.place.line_number} {line.text}")
 }
 
@@ -62,4 +62,22 @@ test "a fault in the headword is reported before one in the gloss" {
   expect parse_line("coco\t\x1b", place(1), :glossed) fails :unfamiliar('c')
   expect parse_line(each("\tba", " \t\x1b"), place(1), :glossed) fails :no_letters
   expect parse_line("ba\t\rmeet", place(1), :glossed) fails :unfamiliar('\r')
+}
+
+test "the first line that isn't blank is the title line, and is kept whole" {
+  expect number_lines("a", "\u{feff}\t\r\n\tba \nbe", each(Format.all), has_titles: true) == [
+    Line { place: place(2), text: "\tba ", is_title: true },
+    Line { place: place(3), text: "be" },
+  ]
+}
+
+test parse_title {
+  "Entre\u{301}e \t\u{c}\r" => "Entr\u{e9}e"
+  " \tColumn1 \t 家²"       => " \tColumn1 \t 家²"
+  "e\u{329}\u{200f}\u{a0}"  => "e\u{329}\u{200f}\u{a0}"
+}
+
+test "a title line can't have damage or a control character, even at its start" {
+  char = each('\0', '\r', '\u{c}', '\u{85}', '\u{fffd}')
+  expect parse_title("{char}Headword") fails :unfamiliar(named) and named == char
 }
