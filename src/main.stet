@@ -144,6 +144,7 @@ fn sort(files: [cli.FileOrDash], options: SortOptions, order: ToneOrder) -> u8 {
       and io.printed() == report.list_text(parts.titles, listed, options.sources).bytes
       and printed_errors()
         == report.set_aside_text(parts.set_aside).bytes
+          + report.left_out_text(parts.titles).bytes
           + report.counts(read, parts.titles, listed, parts.set_aside)
       and result == if parts.set_aside.is_empty() { 0 } else { 1 }
   }
@@ -157,7 +158,11 @@ fn sort(files: [cli.FileOrDash], options: SortOptions, order: ToneOrder) -> u8 {
   entries = dictionary.compile(sifted.found, order)
 
   proof dictionary.merged_lines_add_up(entries)
-  print_error(report.set_aside_text(sifted.set_aside) + report.counts_text(sifted, entries))
+  print_error(
+    report.set_aside_text(sifted.set_aside)
+      + report.left_out_text(sifted.titles)
+      + report.counts_text(sifted, entries)
+  )
   print(report.list_text(sifted.titles, entries, options.sources))
   if sifted.set_aside.is_empty() { 0 } else { needs_editor }
 }

@@ -400,3 +400,18 @@ test "there's no list if normalizing a second time changes a title line" with sc
 test "explain takes no titles" with scenarios {
   with_tool(() => { expect run_command("explain --titles ba be").exit_code == 2 })
 }
+
+test "the first word of a list that has no titles doesn't silently disappear" with scenarios {
+  files: List<(Str, [u8])> = [("ade.txt", "Headword\tMeaning\nilé\thouse\n")]
+  scenarios.run(main, autostart: false, files: files, () => {
+    expect run_command("sort --glosses --titles ade.txt -", input: "\nẹja\tfish\nomi\twater\n")
+      == CommandResult {
+        stdout: "Headword\tMeaning\nilé\thouse\nomi\twater\n",
+        stderr: """
+          -:2: "ẹja\tfish" is left out: it's a title line, and differs from the one at the top
+          2 read: 2 listed, 0 merged, 0 set aside
+
+          """,
+      }
+  })
+}

@@ -60,6 +60,22 @@ pub fn set_aside_text(set_aside: [SetAside]) -> Text {
   text
 }
 
+// If a list has no titles, its first headword is taken for them, and mustn't silently disappear.
+pub fn left_out_text(titles: [Title]) -> Text {
+  claim result == titles
+    .filter(title => title.text != titles[0].text)
+    .flat_map(title => "{tabbed_line_text(title.line)} {left_out_reason}\n".bytes)
+
+  var text = ""
+  for title in titles.filter(title => title.text != titles[0].text) {
+    text.add("{tabbed_line_text(title.line)} {left_out_reason}\n")
+  }
+
+  text
+}
+
+const left_out_reason = "is left out: it's a title line, and differs from the one at the top"
+
 pub fn counts_text(sifted: Sifted, entries: [Entry]) -> Text {
   read = sifted.found.size + sifted.set_aside.size
   listed = entries.sum(entry => entry.senses.size)
