@@ -415,3 +415,20 @@ test "the first word of a list that has no titles doesn't silently disappear" wi
       }
   })
 }
+
+// The last title line is set aside, so the second run takes the first entry for one.
+test "a list sorted again with --titles comes back unchanged" with scenarios {
+  (title, top) = each(
+    (" \tColumn1\t", " \tColumn1\n"),
+    ("\u{feff}\u{feff}Word", "\u{feff}\u{feff}Word\n"),
+    ("\n\u{feff}", "\u{feff}\u{feff}\n"),
+    ("\x1b", ""),
+  )
+
+  sorted = "{top}ba\tmeet\nba\thide\nbe\n"
+  with_tool(() => {
+    input = "{title}\nbe\nba\tmeet\nba\thide"
+    expect run_command("sort --glosses --titles", input: input).stdout == sorted
+    expect run_command("sort --glosses --titles", input: sorted).stdout == sorted
+  })
+}

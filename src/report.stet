@@ -7,13 +7,22 @@ import ./word_list { Line, SetAside, Sifted, Title }
 
 pub fn list_text(titles: [Title], entries: [Entry], shows_sources: Bool) -> Text {
   // Only the first title line is printed, and it comes before every entry.
-  spec top = if titles is [first, ..] { "{first.text}\n" } else { "" }
+  spec top = if titles is [first, ..] { title_text(first) } else { "" }
   claim result == top.bytes + entries.flat_map(entry => entry_text(entry, shows_sources).bytes)
 
   var text = ""
-  if titles.first() is some(title) { text.add("{title.text}\n") }
+  if titles.first() is some(title) { text.add(title_text(title)) }
   for entry in entries { text.add(entry_text(entry, shows_sources)) }
   text
+}
+
+// A list loses one byte-order mark when it's read, so a title that begins with one needs another.
+fn title_text(title: Title) -> Text {
+  claim result.trim_prefix("\u{feff}") == "{title.text}\n"
+  claim title.text.starts_with("\u{feff}") or result == "{title.text}\n"
+
+  mark = if title.text.starts_with("\u{feff}") { "\u{feff}" } else { "" }
+  "{mark}{title.text}\n"
 }
 
 fn entry_text(entry: Entry, shows_sources: Bool) -> Text {
