@@ -18,6 +18,7 @@ TONES = {"\u0300": "low", "": "mid", "\u0304": "mid", "\u0301": "high"}
 STRANGERS = ["c", "'", "07", "700", "7²", " 7", "\u030c", "\u0435", "\u200b", "\u2028", "\x00", "\U0001f941"]
 GLOSSES = ["house", "House", "n.\tcafé; cf. ọ̀dẹ̀dẹ̀", "\tboat", "[n\u0329]", "[ṇ]", "\u0301집 2", "c\u200d"]
 BAD_GLOSSES = ["wat\ufffdr", "a\rb", "\fb", "b\x0b", "b\x85"]
+TITLES = [" \tỌ̀rọ̀\tÌtumọ̀ 2", "ilé1", "e\u0329\t집"]
 SUPERSCRIPTS = str.maketrans("0123456789", "⁰¹²³⁴⁵⁶⁷⁸⁹")
 
 Word = namedtuple("Word", "sounds number")
@@ -73,6 +74,12 @@ def typed_gloss(gloss):
     return rng.choice(["\t", " \t  "]) + text + rng.choice(["", " \t", "\r"])
 
 
+def typed_title(title):
+    """Returns a list's lines as far as its title line."""
+    text = unicodedata.normalize(rng.choice(["NFC", "NFD"]), title)
+    return rng.choice(["", "\ufeff", "\n", "\ufeff\t\r\n\n"]) + text + rng.choice(["", " \t", "\r"]) + "\n"
+
+
 def printed_lines(word, lines):
     """Takes the gloss and place of each line with this word. Returns each line's text and places."""
     glosses = list(dict.fromkeys(gloss for gloss, _ in lines if gloss))
@@ -92,11 +99,19 @@ def run(*arguments, input=None):
     return subprocess.run(command, input=input, capture_output=True, encoding="utf-8")
 
 
-def check(line_count, tone_order, has_glosses):
-    lines, strange_places = {}, []
-    for name in ["first", "second"]:
+def check(line_count, tone_order, has_glosses, titles=()):
+    lines, strange_places, sound_titles = {}, [], {}
+    for name, title in itertools.zip_longest(["first", "second"], titles):
         with open(name, "w", encoding="utf-8") as file:
-            for number in range(1, line_count // 2 + 1):
+            top = typed_title(title) if title else ""
+            file.write(top)
+            title_number = top.count("\n")
+            if title in BAD_GLOSSES:
+                strange_places.append(f"{name}:{title_number}")
+            elif title:
+                sound_titles[f"{name}:{title_number}"] = unicodedata.normalize("NFC", title)
+
+            for number in range(title_number + 1, title_number + line_count // 2 + 1):
                 # With few letters to choose from, many words tie.
                 word = make_word(rng.choice([ALPHABET, ["g", "gb", "b", "ẹ"], ["n", "ọ"]]))
                 gloss = rng.choice(GLOSSES + [None] * 4) if has_glosses else None
@@ -113,21 +128,24 @@ def check(line_count, tone_order, has_glosses):
 
     words = sorted(lines, key=lambda word: model_key(word, tone_order))
     tones = ["--tones", ",".join(tone_order)]
-    options = [*tones, "--glosses"] if has_glosses else tones
+    options = tones + (["--glosses"] if has_glosses else []) + (["--titles"] if titles else [])
     result = run("sort", *options, "--sources", "first", "second")
     assert result.returncode == 1, result.stderr[-500:]
 
     listed = [line for word in words for line in printed_lines(word, lines[word])]
-    expected = ["\t".join([text, *places]) for text, places in listed] + [""]
+    heading = list(sound_titles.values())[:1]
+    expected = heading + ["\t".join([text, *places]) for text, places in listed] + [""]
     for got, wanted in itertools.zip_longest(result.stdout.split("\n"), expected):
         assert got == wanted, f"expected {wanted!r}, but got {got!r}"
 
-    *set_aside, counts, _ = result.stderr.split("\n")
-    assert [line.split(": ")[0] for line in set_aside] == strange_places
-    merged = line_count - len(listed) - len(strange_places)
-    assert counts == f"{line_count} read: {len(listed)} listed, {merged} merged, {len(strange_places)} set aside"
+    *reports, counts, _ = result.stderr.split("\n")
+    left_out = [place for place, title in sound_titles.items() if title not in heading]
+    assert [line.split(": ")[0] for line in reports] == strange_places + left_out
+    read = line_count + len(titles) - len(sound_titles)
+    merged = read - len(listed) - len(strange_places)
+    assert counts == f"{read} read: {len(listed)} listed, {merged} merged, {len(strange_places)} set aside"
 
-    merged_list = "".join(text + "\n" for text, _ in listed)
+    merged_list = "".join(text + "\n" for text in heading + [text for text, _ in listed])
     again = run("sort", *options, input=merged_list)
     assert (again.returncode, again.stdout) == (0, merged_list), "the list didn't come back unchanged"
 
@@ -140,6 +158,8 @@ def check(line_count, tone_order, has_glosses):
 for order in itertools.permutations(["low", "mid", "high"]):
     check(5_000, order, has_glosses=False)
     check(5_000, order, has_glosses=True)
+for pair in itertools.product([*TITLES, BAD_GLOSSES[0]], repeat=2):
+    check(1_000, ["low", "mid", "high"], has_glosses=rng.random() < 0.5, titles=pair)
 most_lines = int(sys.argv[1]) if len(sys.argv) > 1 else 200_000
 check(most_lines, ["low", "mid", "high"], has_glosses=False)
 check(most_lines // 4, ["low", "mid", "high"], has_glosses=True)

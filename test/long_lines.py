@@ -35,11 +35,11 @@ KINDS = {
 }
 
 
-def sort(kind, line, *options):
+def sort(kind, line, *options, above="be\n"):
     try:
         return subprocess.run(
             [os.environ["PROGRAM"], "sort", *options],
-            input=f"be\n{line}\nba\n".encode(),
+            input=f"{above}{line}\nba\n".encode(),
             capture_output=True,
             timeout=SECONDS_ALLOWED,
         )
@@ -75,3 +75,15 @@ for kind, pieces in GLOSS_KINDS.items():
 
     # This ignores the order of the marks, since Python would take minutes to sort them.
     assert decomposed_counts(first) == decomposed_counts(f"abo\t{gloss}"), kind
+
+# A title line may hold any marks too, and is quoted with its tabs if it's set aside.
+for kind, pieces in {"marks": MARKS, "tabs": "\ta"}.items():
+    title = "".join(rng.choices(pieces, k=PIECE_COUNT)) + "a"
+    result = sort(f"{kind} in a title", title, "--titles", above="")
+    first, *others = result.stdout.decode().split("\n")
+    assert (result.returncode, others) == (0, ["ba", ""]), kind
+    assert decomposed_counts(first) == decomposed_counts(title), kind
+
+    result = sort(f"{kind} in a damaged title", f"{title}\ufffd", "--titles", above="")
+    assert (result.returncode, result.stdout) == (1, b"ba\n"), kind
+    assert result.stderr.decode().startswith(f'-:1: "{title}\ufffd" is set aside: '), kind
