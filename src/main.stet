@@ -173,6 +173,7 @@ fn explain(word: [u8], other: [u8], order: ToneOrder) -> u8 {
     asked is [first, second]
       and first.text == word.trim().utf8_lossy()
       and second.text == other.trim().utf8_lossy()
+      and not (first.is_title or second.is_title)
   }
 
   claim if succeeds {

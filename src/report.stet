@@ -73,17 +73,22 @@ pub fn set_aside_text(set_aside: [SetAside]) -> Text {
 pub fn left_out_text(titles: [Title]) -> Text {
   claim result == titles
     .filter(title => title.text != titles[0].text)
-    .flat_map(title => "{tabbed_line_text(title.line)} {left_out_reason}\n".bytes)
+    .flat_map(title => left_out_line(title).bytes)
 
   var text = ""
-  for title in titles.filter(title => title.text != titles[0].text) {
-    text.add("{tabbed_line_text(title.line)} {left_out_reason}\n")
+  for title in titles {
+    if title.text != titles[0].text { text.add(left_out_line(title)) }
   }
 
   text
 }
 
-const left_out_reason = "is left out: it's a title line, and differs from the one at the top"
+fn left_out_line(title: Title) -> Text {
+  claim result.starts_with(tabbed_line_text(title.line))
+
+  tabbed_line_text(title.line)
+    + " is left out: it's a title line, and differs from the one at the top\n"
+}
 
 pub fn counts_text(sifted: Sifted, entries: [Entry]) -> Text {
   read = sifted.found.size + sifted.set_aside.size
@@ -147,16 +152,21 @@ fn char_text(char: Char) -> Text {
 fn printable(text: Str) -> Text { printf.replace_control_chars(text) }
 
 fn printable_cells(row: Str) -> Text {
-  claim result.chars.remaining()
-    == row.chars.remaining()
-      .map(char => if char == '\t' or not char.is_unsafe_to_print() { char } else { '\u{fffd}' })
+  claim result.chars.remaining() == shown_chars(row)
 
   var text = ""
   for char in row.chars {
+    invariant text.chars.remaining() + shown_chars(_rest) == shown_chars(row)
+
     text.push_char(if char.is_unsafe_to_print() and char != '\t' { '\u{fffd}' } else { char })
   }
 
   text
+}
+
+spec fn shown_chars(row: Str) -> [Char] {
+  row.chars.remaining()
+    .map(char => if char == '\t' or not char.is_unsafe_to_print() { char } else { '\u{fffd}' })
 }
 
 test printable_cells {
