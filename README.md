@@ -95,50 +95,52 @@ Each step counts only if all those above it tie, and within a step the leftmost 
 Words are merged only if they tie on all six. NOTES.md has the finer points.
 
 ## What's proved, checked and tested
-**Proved,** for any input and whatever decomposed text Python returns, when a command runs to its end
-(exit code 0 or 1):
-- **Reading.** `sort` reads each file once, and keeps every line that isn't blank, with its number.
+Python first decomposes each line into letters and marks. The proofs take its answer as the line's
+text, so they hold of what was typed only if that answer is right, which is tested and not proved.
+
+**Proved,** for any input, when a command runs to its end (exit code 0 or 1):
+- **Reading.** `sort` reads each file that's named, and every line that isn't blank, with its number.
   With `--titles` the first in each file is a title line, and no other line ever is.
-- **Setting aside.** Any other line is listed if, in its decomposed text, the headword is a well-formed
-  Yoruba word with or without a number, and any gloss has no U+FFFD and no control character but tabs.
-  It's otherwise set aside for the first thing that's wrong with it. A headword with an unfamiliar
-  character is never listed. src/orthography.stet says what's well formed, apart from the code.
-- **Letters and tones.** A word's letters, tones, hyphens, spaces, capitals and number are the ones
-  in that text, with gb, ẹ, ọ and ṣ as letters of their own.
-- **Merging.** Two headwords are one word just when their text is identical, counting both kinds of
-  underdot as one, and both kinds of digit. So words whose tone marks or numbers differ there are
-  never merged, whatever their glosses are.
-- **Glosses.** Each gloss of a line that isn't set aside is printed beside that line's word and
-  number, trimmed and precomposed but otherwise unchanged. A word's different glosses get one line
-  each, in the order first read, and its bare lines merge into the first. `--sources` gives just the
-  places of the lines that were merged, in the order read.
-- **Title lines.** A title line, less the blanks at its end, is set aside just when a gloss would be.
-  The first that isn't is printed before every entry, precomposed but otherwise unchanged (after a
-  byte-order mark, if it begins with one itself). No other is in the list, and each that would print
-  differently is reported with its file and number. Only those that are set aside are counted.
-- **Order.** The list follows all six steps above, with the tones ranked as the editors chose. The
-  same words come in the same order, whatever their glosses are, whichever files they came in, in what
-  order and how often.
-- **Printing.** `sort` prints each entry once, in that order, and two different words never print as
-  the same text. Before that, it reports each line that's set aside, with its file and number, and
-  the four true counts. Its result is 0 just when nothing was set aside. In either command, the
-  quote of a line that's set aside keeps its tabs, and has � for any other control character.
-- **Explaining.** `explain` names first the word that `sort` lists first. The reason that it picks is
-  the step that decides, and is true of the two words in that order.
+- **Setting aside.** Any other line is listed if its headword is a well-formed Yoruba word, with or
+  without a number, and its gloss has no damage (�) and no control character but tabs. Otherwise it's
+  set aside, for its first fault. A headword with an unfamiliar character is never listed.
+  src/orthography.stet says what's well formed.
+- **Letters and tones.** A word is read with just the letters, tones, hyphens, spaces, capitals and
+  number that it has, and gb, ẹ, ọ and ṣ are letters of their own.
+- **Merging.** Identical headwords are merged, and no others are. Both kinds of underdot count as one,
+  as do plain and superscript digits. So words that differ in tone or number are never merged, whatever
+  their glosses are.
+- **Glosses.** Unless its line is set aside, each gloss is printed beside its own word and number,
+  trimmed and precomposed but otherwise unchanged. A word's different glosses get one line each, in the
+  order first read, and its lines with no gloss merge into the first. `--sources` gives just the places
+  of the lines that were merged, in the order read.
+- **Title lines.** A title line loses the blanks at its end. If it then has damage, or a control
+  character other than a tab, it's set aside. The first sound one is printed before every entry,
+  precomposed. No later one is printed in the list, and each that differs from it is reported with its
+  file and line number. Sound title lines aren't in the counts.
+- **Order.** The list follows all six steps above, with the tones in the chosen order. It makes no
+  difference to a word's place what its glosses are, or where, when or how often it was read.
+- **Printing.** `sort` prints each entry once, and two different words never print as the same text.
+  It reports each line that's set aside, with its file and line number, and the four true counts. Its
+  result is 0 if nothing was set aside, and 1 otherwise.
+- **Quoting.** Where either command quotes a line that's set aside, a tab shows as a tab, and any other
+  control character as �. A headword that's read without `--glosses` has lost the blanks at its ends
+  by then, including tabs.
+- **Explaining.** `explain` names first the word that `sort` lists first. It finds the step that
+  decides between them, but the reason that it then prints is only tested.
 
 **Checked on every run:** Python returns one line for each that it's given, and normalizing them a
 second time changes nothing. It's proved that no command can use a word, a gloss or a title line
 without that check.
 
-**Only tested,** since the proofs stop here:
+**Only tested:**
 - That Python decomposes each line correctly, so that each way of typing a word gives the same text
   and no character is lost. A wrong answer that stayed the same a second time would pass the check.
-- Putting a reason into English: what follows "is set aside:" and "comes before …:", including the
-  letters, positions and numbers named there, what `explain` says of two words that are the same, and
-  what's said of a title line that's left out.
-- That precomposing puts no tab in a word, and no line break in a word, a gloss or a title line, and
-  that a list sorted again with the same options comes back unchanged.
-- Reading the command line, including `--tones`, `--glosses` and `--titles`, and exiting with the
+- The reasons that are printed: why a line is set aside or left out, and why one word comes before
+  another or is the same. That includes the letters, positions and numbers that they name.
+- That precomposing puts no tab in a word, and no line break in a word, a gloss or a title line.
+- That a list printed without `--sources`, and sorted again with the same options, comes back unchanged.
+- Reading the command line, including the options and `explain`'s two words, and exiting with the
   command's result.
 - That good input does run to the end, and the messages and exit codes when a run stops early.
 
