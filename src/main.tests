@@ -432,3 +432,22 @@ test "a list sorted again with --titles comes back unchanged" with scenarios {
     expect run_command("sort --glosses --titles", input: sorted).stdout == sorted
   })
 }
+
+test "a title line that's left out gives exit code 1, and changes nothing else" with scenarios {
+  files: List<(Str, [u8])> = [
+    ("ade.txt", "Headword\tMeaning\nilé\thouse\n"),
+    ("bisi.txt", "ọkọ\thusband\nẹja\tfish\n"),
+  ]
+
+  scenarios.run(main, autostart: false, files: files, () => {
+    expect run_command("sort --glosses --titles ade.txt bisi.txt") == CommandResult {
+      exit_code: 1,
+      stdout: "Headword\tMeaning\nẹja\tfish\nilé\thouse\n",
+      stderr: """
+        bisi.txt:1: "ọkọ\thusband" is left out: it's a title line, and differs from the one at the top
+        2 read: 2 listed, 0 merged, 0 set aside
+
+        """,
+    }
+  })
+}
