@@ -147,6 +147,9 @@ fn sort(files: [cli.FileOrDash], options: SortOptions, order: ToneOrder) -> u8 {
           + report.left_out_text(parts.titles).bytes
           + report.counts(read, parts.titles, listed, parts.set_aside)
       and result == if parts.set_aside.is_empty() { 0 } else { 1 }
+      // A script sees success just when there's nothing for an editor to read but the counts.
+      and (result == 0)
+        == (printed_errors() == report.counts(read, parts.titles, listed, parts.set_aside))
   }
 
   // There's never a list without an account of what it leaves out.
