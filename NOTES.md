@@ -1,9 +1,7 @@
 # Notes
 
 ## Open questions about the spec
-- **Should a later title line that differs from the one at the top change the exit code?** If a list
-  has no titles, `--titles` takes its first headword for them. So that it doesn't silently disappear
-  (rule 4), the line is reported. It isn't counted, and the exit code stays 0, so a script won't notice.
+None.
 
 ## Rules that must always hold
 1. Words are in the order of the Yoruba alphabet, where gb, ẹ, ọ and ṣ are letters of their own.
@@ -24,6 +22,7 @@
 10. A list printed without `--sources`, and sorted again with the same options, comes back unchanged.
 11. With `--titles`, one title line at most is printed in the list, and it comes before every entry.
     Without it, no line is a title line.
+12. A sort that runs to its end exits with 0 just when no line was set aside or left out.
 
 ## Other rules
 - In a headword, the vertical line below (e̩, U+0329) is the underdot, and is printed as it.

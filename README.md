@@ -37,8 +37,8 @@ A list is a UTF-8 file with one headword on each line. With no file, `sort` read
 
 | Exit code | Meaning |
 |-|-|
-| 0 | Every headword has its place. |
-| 1 | Some were set aside: for an unfamiliar character, a mark on the wrong letter, two dots or two tones on one letter, having no letters, or a gloss or title line that's damaged or has a control character. The rest are listed. |
+| 0 | No line was set aside or left out. |
+| 1 | A title line was left out, or some lines were set aside: for an unfamiliar character, a mark on the wrong letter, two dots or two tones on one letter, having no letters, or a gloss or title line that's damaged or has a control character. The rest are listed. |
 | 2 | An option was wrong, a file couldn't be read, or Python couldn't start. There's no list. |
 | 3 | Python's answer failed its check, or the output couldn't be written. |
 | 101 | Python was killed or crashed. There's no list. |
@@ -77,9 +77,12 @@ end. This works with or without `--glosses`.
     ilé	house
     ọkọ̀	vehicle
 
-Check the lines that are left out, which don't change the exit code: if a list has no titles, its first
-headword is taken for them. A title line that's damaged, or has a control character other than a tab,
-is set aside and counted, and the first sound one goes at the top.
+If a list has no titles, its first entry is taken for them, so a line that's left out gives exit code 1.
+But the line at the top can't be told from an entry. If the first list has no titles, its first entry is
+printed at the top, out of order, and that line isn't reported.
+
+A title line that's damaged, or has a control character other than a tab, is set aside and counted, and
+the first sound one goes at the top.
 
 ## The order
 Each step counts only if all those above it tie, and within a step the leftmost difference decides.
@@ -122,7 +125,7 @@ text, so they hold of what was typed only if that answer is right, which is test
   difference to a word's place what its glosses are, or where, when or how often it was read.
 - **Printing.** `sort` prints each entry once, and two different words never print as the same text.
   It reports each line that's set aside, with its file and line number, and the four true counts. Its
-  result is 0 if nothing was set aside, and 1 otherwise.
+  result is 0 if no line was set aside or left out, and 1 otherwise.
 - **Quoting.** Where either command quotes a line that's set aside, a tab shows as a tab, and any other
   control character as �. A headword that's read without `--glosses` has lost the blanks at its ends
   by then, including tabs.

@@ -146,7 +146,8 @@ fn sort(files: [cli.FileOrDash], options: SortOptions, order: ToneOrder) -> u8 {
         == report.set_aside_text(parts.set_aside).bytes
           + report.left_out_text(parts.titles).bytes
           + report.counts(read, parts.titles, listed, parts.set_aside)
-      and result == if parts.set_aside.is_empty() { 0 } else { 1 }
+      and result
+        == if parts.set_aside.is_empty() and report.are_alike(parts.titles) { 0 } else { 1 }
       // A script sees success just when there's nothing for an editor to read but the counts.
       and (result == 0)
         == (printed_errors() == report.counts(read, parts.titles, listed, parts.set_aside))
@@ -161,13 +162,11 @@ fn sort(files: [cli.FileOrDash], options: SortOptions, order: ToneOrder) -> u8 {
   entries = dictionary.compile(sifted.found, order)
 
   proof dictionary.merged_lines_add_up(entries)
-  print_error(
-    report.set_aside_text(sifted.set_aside)
-      + report.left_out_text(sifted.titles)
-      + report.counts_text(sifted, entries)
-  )
+  unlisted = report.set_aside_text(sifted.set_aside) + report.left_out_text(sifted.titles)
+  exit_code = if unlisted.is_empty() { 0 } else { needs_editor }
+  print_error(unlisted + report.counts_text(sifted, entries))
   print(report.list_text(sifted.titles, entries, options.sources))
-  if sifted.set_aside.is_empty() { 0 } else { needs_editor }
+  exit_code
 }
 
 fn explain(word: [u8], other: [u8], order: ToneOrder) -> u8 {

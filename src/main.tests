@@ -406,6 +406,7 @@ test "the first word of a list that has no titles doesn't silently disappear" wi
   scenarios.run(main, autostart: false, files: files, () => {
     expect run_command("sort --glosses --titles ade.txt -", input: "\nẹja\tfish\nomi\twater\n")
       == CommandResult {
+        exit_code: 1,
         stdout: "Headword\tMeaning\nilé\thouse\nomi\twater\n",
         stderr: """
           -:2: "ẹja\tfish" is left out: it's a title line, and differs from the one at the top

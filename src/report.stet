@@ -61,6 +61,8 @@ pub fn set_aside_text(set_aside: [SetAside]) -> Text {
     aside => "{tabbed_line_text(aside.line)} is set aside: {problem_text(aside.problem)}\n".bytes
   )
 
+  claim result.is_empty() == set_aside.is_empty()
+
   var text = ""
   for aside in set_aside {
     text.add("{tabbed_line_text(aside.line)} is set aside: {problem_text(aside.problem)}\n")
@@ -74,6 +76,7 @@ pub fn left_out_text(titles: [Title]) -> Text {
   claim result == titles
     .filter(title => title.text != titles[0].text)
     .flat_map(title => left_out_line(title).bytes)
+  claim result.is_empty() == are_alike(titles)
 
   var text = ""
   for title in titles {
@@ -81,6 +84,11 @@ pub fn left_out_text(titles: [Title]) -> Text {
   }
 
   text
+}
+
+// True if each title line prints the same as the one at the top, so that none is left out.
+pub spec fn are_alike(titles: [Title]) -> Bool {
+  every title in titles { title.text == titles[0].text }
 }
 
 fn left_out_line(title: Title) -> Text {
