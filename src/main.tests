@@ -452,3 +452,27 @@ test "a title line that's left out gives exit code 1, and changes nothing else" 
     }
   })
 }
+
+test "a Unicode line separator sets a gloss or a title line aside" with scenarios {
+  files: List<(Str, [u8])> = [
+    ("ade.txt", "Headword\tMeaning\u{2029}oko\tfarm\u{2029}"),
+    ("bisi.txt", "Headword\tMeaning\nilé\thouse\u{2028}omi\twater\nẹja\tfish\n"),
+  ]
+
+  scenarios.run(main, autostart: false, files: files, () => {
+    expect run_command("sort --glosses --titles ade.txt bisi.txt") == CommandResult {
+      exit_code: 1,
+      stdout: "Headword\tMeaning\nẹja\tfish\n",
+      stderr: "ade.txt:1: \"Headword\tMeaning\u{fffd}oko\tfarm\u{fffd}\" is set aside: "
+        + "unfamiliar character U+2029\n"
+        + "bisi.txt:2: \"ilé\thouse\u{fffd}omi\twater\" is set aside: unfamiliar character U+2028\n"
+        + "3 read: 1 listed, 0 merged, 2 set aside\n",
+    }
+
+    expect run_command("sort --titles", input: "Headword\u{2028}omi\u{2028}ilé") == CommandResult {
+      exit_code: 1,
+      stderr: "-:1: \"Headword\u{fffd}omi\u{fffd}ilé\" is set aside: unfamiliar character U+2028\n"
+        + "1 read: 0 listed, 0 merged, 1 set aside\n",
+    }
+  })
+}
