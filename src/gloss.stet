@@ -14,6 +14,11 @@ pub fn Gloss.parse(decomposed: Str) -> Gloss {
   claim succeeds == is_sound(utf8_chars(decomposed))
   claim if fails problem { has_problem(utf8_chars(decomposed), problem) }
 
+  // No other line can hide inside a gloss or a title line.
+  claim if succeeds {
+    every char in utf8_chars(decomposed) { not is_line_break(char) }
+  }
+
   for char in decomposed.chars {
     if char is '\0'..='\u{1f}' | '\u{7f}'..='\u{9f}' | '\u{fffd}' and char != '\t' {
       fail Problem.unfamiliar(char)
@@ -34,6 +39,12 @@ pub spec fn is_sound(chars: [Int]) -> Bool {
   every char in chars {
     char == '\t' or 0x20 <= char < 0x7f or (char >= 0xa0 and char != 0xfffd)
   }
+}
+
+// The characters after which Unicode requires a new line (UAX #14). This is written out apart from
+// `is_sound`, so that loosening that would break a proof.
+spec fn is_line_break(char: Int) -> Bool {
+  char is '\n' | '\u{b}' | '\u{c}' | '\r' | '\u{85}' | '\u{2028}' | '\u{2029}'
 }
 
 // True if the problem names the first character that a gloss can't have.

@@ -32,6 +32,10 @@ def sort(lines, *options):
         [os.environ["PROGRAM"], "sort", *options], input="\n".join(lines).encode(), capture_output=True
     )
     stdout, stderr = (stream.decode().split("\n")[:-1] for stream in (result.stdout, result.stderr))
+
+    # splitlines knows every character that some program takes for the end of a line.
+    hiding = [line for line in stdout + stderr if line.splitlines() != [line]]
+    assert not hiding, f"these lines hide others: {hiding!a}"
     return result.returncode, stdout, stderr
 
 
