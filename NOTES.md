@@ -42,8 +42,10 @@ None.
   headword, but they count in line numbers.
 - UTF-16 lists, and lists with CR alone for their line ends, aren't read: their lines are set aside.
   So is a word after a byte-order mark in the middle of a list.
-- A report shows control characters and direction marks as �, but a tab in a line that's set aside or
-  left out shows as a tab. A tab in a file's name, or in the message that stops a run, shows as �.
+- The line separators, U+2028 and U+2029, don't end lines.
+- A report shows control characters, line separators and direction marks as �, but a tab in a line
+  that's set aside or left out shows as a tab. A tab in a file's name, or in the message that stops a
+  run, shows as �.
 
 ### Homograph numbers
 - A headword may end in a number from 1 to 99, with no leading zero, directly after its last letter
@@ -58,9 +60,9 @@ None.
   tabs, page breaks and CRs at its end. If nothing is left, or there's no tab, the line is bare.
 - A gloss is printed precomposed, and nothing else in it changes, so U+0329 stays. Two glosses are
   the same just when they print the same.
-- A gloss that isn't UTF-8, or has U+FFFD or a control character other than a tab, sets its line
-  aside. The control characters are U+0000 to U+001F and U+007F to U+009F, so the joiners and
-  direction marks that some scripts need are kept. A fault in the headword is reported first.
+- A gloss that isn't UTF-8, or has U+FFFD, a line separator or a control character other than a tab,
+  sets its line aside. The control characters are U+0000 to U+001F and U+007F to U+009F, so the joiners
+  and direction marks that some scripts need are kept. A fault in the headword is reported first.
 - The report quotes the whole line, with the blanks at its ends.
 - Each different gloss of a word gets a line, in the order in which they were first read. A word's
   bare lines merge into its first gloss, and it prints alone if it has none.

@@ -38,7 +38,7 @@ A list is a UTF-8 file with one headword on each line. With no file, `sort` read
 | Exit code | Meaning |
 |-|-|
 | 0 | No line was set aside or left out. |
-| 1 | A title line was left out, or some lines were set aside: for an unfamiliar character, a mark on the wrong letter, two dots or two tones on one letter, having no letters, or a gloss or title line that's damaged or has a control character. The rest are listed. |
+| 1 | A title line was left out, or some lines were set aside: for an unfamiliar character, a mark on the wrong letter, two dots or two tones on one letter, having no letters, or a gloss or title line that's damaged or has a control character or a line separator. The rest are listed. |
 | 2 | An option was wrong, a file couldn't be read, or Python couldn't start. There's no list. |
 | 3 | Python's answer failed its check, or the output couldn't be written. |
 | 101 | Python was killed or crashed. There's no list. |
@@ -81,8 +81,8 @@ If a list has no titles, its first entry is taken for them, so a line that's lef
 But the line at the top can't be told from an entry. If the first list has no titles, its first entry is
 printed at the top, out of order, and that line isn't reported.
 
-A title line that's damaged, or has a control character other than a tab, is set aside and counted, and
-the first sound one goes at the top.
+A title line that's damaged, or has a line separator (U+2028 or U+2029) or a control character other than
+a tab, is set aside and counted, and the first sound one goes at the top.
 
 ## The order
 Each step counts only if all those above it tie, and within a step the leftmost difference decides.
@@ -105,9 +105,9 @@ text, so they hold of what was typed only if that answer is right, which is test
 - **Reading.** `sort` reads each file that's named, and every line that isn't blank, with its number.
   With `--titles` the first in each file is a title line, and no other line ever is.
 - **Setting aside.** Any other line is listed if its headword is a well-formed Yoruba word, with or
-  without a number, and its gloss has no damage (�) and no control character but tabs. Otherwise it's
-  set aside, for its first fault. A headword with an unfamiliar character is never listed.
-  src/orthography.stet says what's well formed.
+  without a number, and its gloss has no damage (�), no line separator and no control character but
+  tabs. Otherwise it's set aside, for its first fault. A headword with an unfamiliar character is never
+  listed. src/orthography.stet says what's well formed.
 - **Letters and tones.** A word is read with just the letters, tones, hyphens, spaces, capitals and
   number that it has, and gb, ẹ, ọ and ṣ are letters of their own.
 - **Merging.** Identical headwords are merged, and no others are. Both kinds of underdot count as one,
@@ -117,10 +117,10 @@ text, so they hold of what was typed only if that answer is right, which is test
   trimmed and precomposed but otherwise unchanged. A word's different glosses get one line each, in the
   order first read, and its lines with no gloss merge into the first. `--sources` gives just the places
   of the lines that were merged, in the order read.
-- **Title lines.** A title line loses the blanks at its end. If it then has damage, or a control
-  character other than a tab, it's set aside. The first sound one is printed before every entry,
-  precomposed. No later one is printed in the list, and each that differs from it is reported with its
-  file and line number. Sound title lines aren't in the counts.
+- **Title lines.** A title line loses the blanks at its end. If it then has damage, a line separator
+  or a control character other than a tab, it's set aside. The first sound one is printed before every
+  entry, precomposed. No later one is printed in the list, and each that differs from it is reported with
+  its file and line number. Sound title lines aren't in the counts.
 - **Order.** The list follows all six steps above, with the tones in the chosen order. It makes no
   difference to a word's place what its glosses are, or where, when or how often it was read.
 - **Printing.** `sort` prints each entry once, and two different words never print as the same text.

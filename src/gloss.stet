@@ -20,9 +20,8 @@ pub fn Gloss.parse(decomposed: Str) -> Gloss {
   }
 
   for char in decomposed.chars {
-    if char is '\0'..='\u{1f}' | '\u{7f}'..='\u{9f}' | '\u{fffd}' and char != '\t' {
-      fail Problem.unfamiliar(char)
-    }
+    is_control = char is '\0'..='\u{1f}' | '\u{7f}'..='\u{9f}' and char != '\t'
+    if is_control or char is '\u{2028}' | '\u{2029}' | '\u{fffd}' { fail Problem.unfamiliar(char) }
   }
 
   proof forms.form_matches_spec(:nfc, decomposed)
@@ -34,10 +33,11 @@ pub spec fn Gloss.is_spelled(self, decomposed: Str) -> Bool {
   utf8_chars(@text) == forms.normalize_spec(:nfc, utf8_chars(decomposed))
 }
 
-// True if the text isn't damaged, and has no control character but the tab.
+// True if the text isn't damaged, and has no line or paragraph separator, and no control character
+// but the tab.
 pub spec fn is_sound(chars: [Int]) -> Bool {
   every char in chars {
-    char == '\t' or 0x20 <= char < 0x7f or (char >= 0xa0 and char != 0xfffd)
+    char == '\t' or 0x20 <= char < 0x7f or (char >= 0xa0 and char is not 0x2028 | 0x2029 | 0xfffd)
   }
 }
 

@@ -65,7 +65,7 @@ def check_glosses(glosses):
     """Gives them all to one word. None of them may be empty, or begin or end with a blank."""
     listed, refused = {}, []
     for number, gloss in enumerate(glosses, 1):
-        if re.search("[\x00-\x08\x0a-\x1f\x7f-\x9f\ufffd]", gloss):
+        if re.search("[\x00-\x08\x0a-\x1f\x7f-\x9f\u2028\u2029\ufffd]", gloss):
             refused.append(number)
         else:
             listed["ba\t" + unicodedata.normalize("NFC", gloss)] = None
