@@ -476,3 +476,35 @@ test "a Unicode line separator sets a gloss or a title line aside" with scenario
     }
   })
 }
+
+test "a headword with two spaces in a row is set aside, and a gloss keeps them" with scenarios {
+  input = "ilé    house\nilé  ìwé\tschool\n  ilé ìwé  \ta  school\nomi water\n"
+  with_tool(() => {
+    expect run_command("sort --glosses", input: input) == CommandResult {
+      exit_code: 1,
+      stdout: "ilé ìwé\ta  school\nomi water\n",
+      stderr: """
+        -:1: "ilé    house" is set aside: it has two spaces in a row
+        -:2: "ilé  ìwé\tschool" is set aside: it has two spaces in a row
+        4 read: 2 listed, 0 merged, 2 set aside
+
+        """,
+    }
+  })
+}
+
+test "two spaces need no --glosses to set a headword aside, and a title keeps them" with scenarios {
+  with_tool(() => {
+    expect run_command("sort --titles", input: "Head  word\nilé  ìwé\n  omi  \n") == CommandResult {
+      exit_code: 1,
+      stdout: "Head  word\nomi\n",
+      stderr: "-:2: \"ilé  ìwé\" is set aside: it has two spaces in a row\n"
+        + "2 read: 1 listed, 0 merged, 1 set aside\n",
+    }
+
+    expect run_command("explain 'ilé ìwé' 'ilé  ìwé'") == CommandResult {
+      exit_code: 1,
+      stderr: "word:2: \"ilé  ìwé\" is set aside: it has two spaces in a row\n",
+    }
+  })
+}
