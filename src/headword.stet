@@ -4,8 +4,8 @@ import unicode/forms
 import ./alphabet { Letter, Tone, dot_below }
 import ./homograph
 import ./orthography {
-  capitals_in, has_problem, is_headword, is_well_formed, layout_of, letters_in, number_in,
-  standard_chars, superscript_of, tones_in, word_chars,
+  capitals_in, has_problem, is_headword, is_single_spaced, is_well_formed, layout_of, letters_in,
+  number_in, standard_chars, superscript_of, tones_in, word_chars,
 }
 
 // What fills one place in a headword. The cases are in the order in which they break ties.
@@ -28,6 +28,8 @@ pub type Headword {
   claim @tones == tones_in(@chars())
   claim @layout == layout_of(@chars())
   claim @capitals == capitals_in(@chars())
+  // The words of a phrase are one space apart, so a wider gap can't make another headword.
+  claim is_single_spaced(@chars())
 
 pub spec fn Headword.chars(self) -> [Int] { utf8_chars(@spelling) }
 

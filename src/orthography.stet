@@ -75,6 +75,11 @@ spec fn is_stranger(code: Int) -> Bool {
   }
 }
 
+// This too is written out apart from the rules for well-formed words.
+pub spec fn is_single_spaced(chars: [Int]) -> Bool {
+  every at in 1..chars.size { chars[at - 1] != ' ' or chars[at] != ' ' }
+}
+
 spec fn is_familiar(char: Int) -> Bool {
   char is ' ' | '-' or plain_letter(char) is not none or is_mark(char)
 }
