@@ -33,10 +33,12 @@ None.
 - A g and a b with a hyphen or a space between them are two letters.
 - A macron is kept, so n̄ and n are two headwords, though both have the mid tone.
 - Spaces, tabs, page breaks (form feeds) and CRs around a headword are dropped, and a line with
-  nothing else is blank. Spaces inside a headword are kept as they were typed.
+  nothing else is blank. A space inside a headword is kept, but two in a row set it aside, in either
+  command: "it has two spaces in a row".
 - Only the keyboard's space (U+0020) and hyphen (U+002D) are familiar. Their lookalikes are set aside.
 - A character is judged by what it decomposes to, so the Kelvin sign (U+212A) is a K.
-- A line with several faults is set aside for the first one in its decomposed text.
+- A line with several faults is set aside for the first one in its decomposed text. Having no letters
+  counts last, so `-  -` is set aside for its spaces.
 - A word that isn't UTF-8 is set aside, by either command. No word is set aside for its length.
 - A list may have LF or CR LF line ends, and may begin with a byte-order mark. Blank lines hold no
   headword, but they count in line numbers.

@@ -38,7 +38,7 @@ A list is a UTF-8 file with one headword on each line. With no file, `sort` read
 | Exit code | Meaning |
 |-|-|
 | 0 | No line was set aside or left out. |
-| 1 | A title line was left out, or some lines were set aside: for an unfamiliar character, a mark on the wrong letter, two dots or two tones on one letter, having no letters, or a gloss or title line that's damaged or has a control character or a line separator. The rest are listed. |
+| 1 | A title line was left out, or some lines were set aside: for an unfamiliar character, a mark on the wrong letter, two dots or two tones on one letter, two spaces in a row, having no letters, or a gloss or title line that's damaged or has a control character or a line separator. The rest are listed. |
 | 2 | An option was wrong, a file couldn't be read, or Python couldn't start. There's no list. |
 | 3 | Python's answer failed its check, or the output couldn't be written. |
 | 101 | Python was killed or crashed. There's no list. |
@@ -60,6 +60,9 @@ language. So a spreadsheet can be saved as tab-separated UTF-8 text, and merged 
 
 Each different gloss of a word gets a line, in the order in which they were first read, so name first
 the list that has the main senses. A line with no gloss merges into its word's first gloss.
+
+Spaces don't stand for the tab. With or without `--glosses`, a headword with two spaces in a row is set
+aside. But `omi water`, with one space, can't be told from a phrase, and is listed as a headword.
 
 ### Column titles
 With `sort --titles`, each list's first line that isn't blank is its title line, in any language. It
@@ -106,8 +109,8 @@ text, so they hold of what was typed only if that answer is right, which is test
   With `--titles` the first in each file is a title line, and no other line ever is.
 - **Setting aside.** Any other line is listed if its headword is a well-formed Yoruba word, with or
   without a number, and its gloss has no damage (�), no line separator and no control character but
-  tabs. Otherwise it's set aside, for its first fault. A headword with an unfamiliar character is never
-  listed. src/orthography.stet says what's well formed.
+  tabs. Otherwise it's set aside, for its first fault. A headword with an unfamiliar character, or with
+  two spaces in a row, is never listed. src/orthography.stet says what's well formed.
 - **Letters and tones.** A word is read with just the letters, tones, hyphens, spaces, capitals and
   number that it has, and gb, ẹ, ọ and ṣ are letters of their own.
 - **Merging.** Identical headwords are merged, and no others are. Both kinds of underdot count as one,

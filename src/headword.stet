@@ -43,7 +43,7 @@ type Reading {
   claim @tones.size == @letters.size
 
 // Why an editor has to look at a line.
-pub type Problem = unfamiliar(Char) | misplaced_mark(Char) | no_letters
+pub type Problem = unfamiliar(Char) | misplaced_mark(Char) | two_spaces | no_letters
 
 pub fn Headword.parse(decomposed: Str) -> Headword {
   // No mark is lost, so two texts only give the same Headword with the same marks and number.
@@ -55,14 +55,14 @@ pub fn Headword.parse(decomposed: Str) -> Headword {
 
   standard = with_standard_dots(decomposed)
   (spelling, number) = homograph.split(standard)
-  var reading = Reading {}, previous = ' '
+  var reading = Reading {}, previous = '-'
   spec var done: [Int] = []
   for char in spelling.chars {
     // `done` is the start of the spelling.
     invariant done + utf8_chars(_rest) == utf8_chars(spelling)
 
     // What has been read is just what the characters so far would be as a word of their own.
-    invariant reading.is_of(done) and Int(previous) == (done.last() else ' ')
+    invariant reading.is_of(done) and Int(previous) == (done.last() else '-')
 
     proof orthography.misfit_spoils_word(done, Int(char), utf8_chars(spelling))
     reading.read_char(char, previous, proof_only(done))
@@ -92,14 +92,15 @@ pub spec fn Headword.is_spelled(self, decomposed: Str) -> Bool {
 // Some keyboards type the underdot as a vertical line below, which Unicode keeps distinct.
 fn with_standard_dots(decomposed: Str) -> Text { decomposed.replace("\u{329}", "\u{323}") }
 
-// `done` has the characters before this one. `previous` is the last, or a space at the start.
+// `done` has the characters before this one. `previous` is the last, or a hyphen at the start.
 fn Reading.read_char(edit self, char: Char, previous: Char, done: ProofOnly<List<Int>>) {
-  proved require @is_of(done) and Int(previous) == (done.last() else ' ')
+  proved require @is_of(done) and Int(previous) == (done.last() else '-')
   claim succeeds == orthography.ends_well(done + [Int(char)])
   claim if succeeds { @is_of(done + [Int(char)]) }
   claim if fails problem { orthography.names(problem, Int(char)) }
 
   if char is ' ' | '-' {
+    if char == ' ' and previous == ' ' { fail Problem.two_spaces }
     @layout.push(if char == ' ' { :space } else { :hyphen })
   } else if Letter.of_char(char) is some(letter) {
     @add_letter(letter, previous)

@@ -58,6 +58,14 @@ test "other digits are unfamiliar, and the first fault is named" {
   expect word("ạ1") fails :misplaced_mark('\u{323}')
 }
 
+test "two spaces in a row are a fault, and the leftmost fault is named" {
+  expect word(each("a  b", "a-   b", "a  c", "a  \u{301}", "a  2", "-  -")) fails :two_spaces
+  expect word("c  a") fails :unfamiliar('c')
+  expect word("a1  b") fails :unfamiliar('1')
+  expect word("a \u{301} b  d") fails :misplaced_mark('\u{301}')
+  expect word("a - b--d").layout.size == 8
+}
+
 test "a headword needs a letter" { expect word(each("", "-", "- -")) fails :no_letters }
 
 test "any text is read or refused, with no panic" (chars: List<Char>) {

@@ -19,11 +19,13 @@ pub spec fn is_headword(chars: [Int]) -> Bool {
   is_well_formed(chars) and any char in chars { plain_letter(char) is not none }
 }
 
-// True if each character is familiar, and each mark is where it may be.
+// True if each character is familiar, and each mark and space is where it may be.
 pub spec fn is_well_formed(chars: [Int]) -> Bool {
   claim if result {
     every char in chars { is_familiar(char) }
   }
+
+  claim if result { is_single_spaced(chars) }
 
   chars.is_empty() or (is_well_formed(chars[..chars.size - 1]) and ends_well(chars))
 }
@@ -35,6 +37,7 @@ pub spec fn ends_well(chars: [Int]) -> Bool {
     [.., base, '\u{323}', mark] if is_tone_mark(mark) => plain_letter(base) is some(:e | :o)
     [.., base, mark] if is_tone_mark(mark) =>
       plain_letter(base) is some(:a | :e | :i | :o | :u | :m | :n)
+    [.., ' ', ' '] => false
     [.., last] => last is ' ' | '-' or plain_letter(last) is not none
     [] => true
   }
@@ -43,7 +46,7 @@ pub spec fn ends_well(chars: [Int]) -> Bool {
 // True if this is the first thing that's wrong with the word.
 pub spec fn has_problem(chars: [Int], problem: Problem) -> Bool {
   if problem is :no_letters {
-    return every char in chars { char is ' ' | '-' }
+    return is_single_spaced(chars) and every char in chars { char is ' ' | '-' }
   }
 
   any at in 0..chars.size {
@@ -56,6 +59,7 @@ pub spec fn names(problem: Problem, char: Int) -> Bool {
   match problem {
     :misplaced_mark(mark) => Int(mark) == char and is_mark(char)
     :unfamiliar(stranger) => Int(stranger) == char and not is_familiar(char)
+    :two_spaces => char == ' '
     :no_letters => false
   }
 }

@@ -144,6 +144,7 @@ fn problem_text(problem: Problem) -> Text {
     :unfamiliar('\u{fffd}') => "it's damaged, or wasn't saved as UTF-8"
     :unfamiliar(char) => "unfamiliar character {char_text(char)}"
     :misplaced_mark(mark) => "misplaced or extra mark {char_text(mark)}"
+    :two_spaces => "it has two spaces in a row"
     :no_letters => "it has no letters"
   }
 }
@@ -188,5 +189,6 @@ test problem_text {
   :unfamiliar('\u{30c}')     => "unfamiliar character ◌\u{30c} (U+030C)"
   :unfamiliar('\u{200b}')    => "unfamiliar character U+200B"
   :misplaced_mark('\u{301}') => "misplaced or extra mark ◌\u{301} (U+0301)"
+  :two_spaces                => "it has two spaces in a row"
   :no_letters                => "it has no letters"
 }

@@ -15,7 +15,7 @@ from collections import namedtuple
 ALPHABET = "a b d e ẹ f g gb h i j k l m n o ọ p r s ṣ t u w y".split()
 TONE_BEARERS = "a e ẹ i o ọ u m n".split()
 TONES = {"\u0300": "low", "": "mid", "\u0304": "mid", "\u0301": "high"}
-STRANGERS = ["c", "'", "07", "700", "7²", " 7", "\u030c", "\u0435", "\u200b", "\u2028", "\x00", "\U0001f941"]
+STRANGERS = ["c", "'", "07", "700", "7²", " 7", "  a", "\u030c", "\u0435", "\u200b", "\u2028", "\x00", "\U0001f941"]
 GLOSSES = ["house", "House", "n.\tcafé; cf. ọ̀dẹ̀dẹ̀", "\tboat", "[n\u0329]", "[ṇ]", "\u0301집 2", "c\u200d"]
 BAD_GLOSSES = ["wat\ufffdr", "a\rb", "\fb", "b\x0b", "b\x85", "a\u2028b", "b\u2029"]
 TITLES = [" \tỌ̀rọ̀\tÌtumọ̀ 2", "ilé1", "e\u0329\t집"]

@@ -31,7 +31,8 @@ KINDS = {
     "foreign letters": ("c\u01d8\u1ec7\u1f82\ud55c\U0001f941", False),
     "control characters": ("\x00\x1b\u202e", False),
     "syllables": (SYLLABLES, True),
-    "gaps": (" -", True),
+    "gaps": ([" -", "-"], True),
+    "gaps with spaces in a row": (" -", False),
 }
 
 

@@ -22,7 +22,7 @@ AWKWARD_FOR_NUMBERS = "e -\u0329\u0301019⁰¹⁹"
 def printed(typed):
     """Returns the word as the list should have it, or None if it should be set aside."""
     spelling = unicodedata.normalize("NFD", typed.replace("\u0329", "\u0323"))
-    if not HEADWORD.fullmatch(spelling):
+    if not HEADWORD.fullmatch(spelling) or "  " in spelling:
         return None
     return unicodedata.normalize("NFC", spelling).translate(SUPERSCRIPTS)
 
