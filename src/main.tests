@@ -508,3 +508,14 @@ test "two spaces need no --glosses to set a headword aside, and a title keeps th
     }
   })
 }
+
+test "an invisible space at either end of a gloss makes no sense of its own" with scenarios {
+  input = "ilé\t\u{a0}\nilé\thouse\nilé\thouse\u{a0}\nilé\t\u{200b} house\u{3000}\t\u{200b}\r\n"
+    + "ilé\tbig\u{a0}house\nomi\t\u{202f}\n"
+  with_tool(() => {
+    expect run_command("sort --glosses --sources", input: input) == CommandResult {
+      stdout: "ilé\thouse\t-:1\t-:2\t-:3\t-:4\nilé\tbig\u{a0}house\t-:5\nomi\t-:6\n",
+      stderr: "6 read: 3 listed, 3 merged, 0 set aside\n",
+    }
+  })
+}
