@@ -1,3 +1,4 @@
+import unicode
 import ./samples { word }
 
 fn place(line_number: Int) -> Place { Place { list_name: "a", line_number } }
@@ -56,6 +57,24 @@ test gloss_of {
   "ba\tv.\tmeet"                      => "v.\tmeet"
   "ba\t \t meet"                      => "\t meet"
   "ba\t\u{a0}meet\u{a0}"              => "\u{a0}meet\u{a0}"
+}
+
+const spaces = " \u{a0}\u{2000}\u{2001}\u{2002}\u{2003}\u{2004}\u{2005}\u{2006}\u{2007}\u{2008}"
+  + "\u{2009}\u{200a}\u{200b}\u{202f}\u{205f}\u{2060}\u{3000}\u{feff}"
+
+fn drawn_from(choices: Str, picks: [u8]) -> Text {
+  chars = choices.char_list()
+  picks.map(pick => "{chars[Int(pick) % chars.size]}").join("")
+}
+
+test "no padding changes a gloss, or makes one" (start: [u8], inside: [u8], end: [u8]) {
+  before = drawn_from(spaces, start)
+  after = drawn_from("\t\u{c}\r{spaces}", end)
+  expect gloss_of("ba\t{before}{after}") is none
+
+  // A line is decomposed before it's cut.
+  meaning = unicode.nfd(each("a", "\t家", "\u{200c}", "to{drawn_from(spaces, inside)}meet"))
+  expect gloss_of("ba\t{before}{meaning}{after}") == meaning
 }
 
 test "a fault in the headword is reported before one in the gloss" {
