@@ -58,8 +58,10 @@ None.
 ### Glosses
 - With `sort --glosses`, a line that isn't blank is cut at its first tab. If there's no headword
   before the tab, the line is set aside: "it has no letters".
-- The gloss is the rest, with any further tabs, less the spaces (U+0020) at its start and the spaces,
+- The gloss is the rest, with any further tabs, less the spaces at its start and any mix of spaces,
   tabs, page breaks and CRs at its end. If nothing is left, or there's no tab, the line is bare.
+- Here the spaces are U+0020, U+00A0, U+2000 to U+200B, U+202F, U+205F, U+2060, U+3000 and U+FEFF.
+  Inside a gloss they stay. Around a headword or a title line, and in a blank line, only U+0020 is one.
 - A gloss is printed precomposed, and nothing else in it changes, so U+0329 stays. Two glosses are
   the same just when they print the same.
 - A gloss that isn't UTF-8, or has U+FFFD, a line separator or a control character other than a tab,

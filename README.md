@@ -60,6 +60,7 @@ language. So a spreadsheet can be saved as tab-separated UTF-8 text, and merged 
 
 Each different gloss of a word gets a line, in the order in which they were first read, so name first
 the list that has the main senses. A line with no gloss merges into its word's first gloss.
+Spaces at either end of a gloss are dropped, including no-break and zero-width ones.
 
 Spaces don't stand for the tab. With or without `--glosses`, a headword with two spaces in a row is set
 aside. But `omi water`, with one space, can't be told from a phrase, and is listed as a headword.

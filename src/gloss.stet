@@ -10,7 +10,7 @@ pub type Gloss {
 }
 
 pub fn Gloss.parse(decomposed: Str) -> Gloss {
-  claim if succeeds { result.is_spelled(decomposed) }
+  claim if succeeds { result.is_spelled(utf8_chars(decomposed)) }
   claim succeeds == is_sound(utf8_chars(decomposed))
   claim if fails problem { has_problem(utf8_chars(decomposed), problem) }
 
@@ -29,8 +29,8 @@ pub fn Gloss.parse(decomposed: Str) -> Gloss {
 }
 
 // Nothing changes in a gloss but for precomposing it.
-pub spec fn Gloss.is_spelled(self, decomposed: Str) -> Bool {
-  utf8_chars(@text) == forms.normalize_spec(:nfc, utf8_chars(decomposed))
+pub spec fn Gloss.is_spelled(self, decomposed: [Int]) -> Bool {
+  utf8_chars(@text) == forms.normalize_spec(:nfc, decomposed)
 }
 
 // True if the text isn't damaged, and has no line or paragraph separator, and no control character

@@ -5,6 +5,7 @@ import ./dictionary { Occurrence, Place }
 import ./gloss { Gloss }
 import ./headword { Headword, Problem }
 import ./orthography { has_problem, has_stranger, is_headword, word_chars }
+import ./padding
 
 // Whether a tab in a line ends its headword and begins a gloss.
 pub type Format = plain | glossed
@@ -152,7 +153,7 @@ fn parse_line(decomposed: Str, place: Place, format: Format) -> Occurrence {
 
   (before, after) = decomposed.cut('\t')
   word = Headword.parse(before.trim())
-  meaning = (after else "").trim_start_chars(" ").trim_end()
+  meaning = padding.trim_end(padding.trim_start(after else ""))
   Occurrence { word, gloss: if meaning.is_empty() { none } else { Gloss.parse(meaning) }, place }
 }
 
@@ -161,14 +162,13 @@ spec fn headword_in(line: Str, format: Format) -> Str {
 }
 
 // This is empty if the line is bare.
-spec fn gloss_in(line: Str, format: Format) -> Str {
-  (:glossed, some(tab)) = (format, line.find('\t')) else return ""
-  line[tab + 1..].trim_start_chars(" ").trim_end()
+spec fn gloss_in(line: Str, format: Format) -> [Int] {
+  (:glossed, some(tab)) = (format, line.find('\t')) else return []
+  padding.without_end(padding.without_start(utf8_chars(line[tab + 1..])))
 }
 
 spec fn is_well_formed(line: Str, format: Format) -> Bool {
-  is_headword(word_chars(headword_in(line, format)))
-    and gloss.is_sound(utf8_chars(gloss_in(line, format)))
+  is_headword(word_chars(headword_in(line, format))) and gloss.is_sound(gloss_in(line, format))
 }
 
 spec fn is_read_from(one: Occurrence, line: Str, format: Format) -> Bool {
@@ -185,7 +185,7 @@ spec fn is_read_from(one: Occurrence, line: Str, format: Format) -> Bool {
 spec fn is_first_problem(problem: Problem, line: Str, format: Format) -> Bool {
   chars = word_chars(headword_in(line, format))
   if not is_headword(chars) { return has_problem(chars, problem) }
-  gloss.has_problem(utf8_chars(gloss_in(line, format)), problem)
+  gloss.has_problem(gloss_in(line, format), problem)
 }
 
 spec fn is_kept(line: Line, decomposed: Str, format: Format) -> Bool {

@@ -56,7 +56,8 @@ test gloss_of {
   " \u{c}ba \r\t  to  meet \t\u{c}\r" => "to  meet"
   "ba\tv.\tmeet"                      => "v.\tmeet"
   "ba\t \t meet"                      => "\t meet"
-  "ba\t\u{a0}meet\u{a0}"              => "\u{a0}meet\u{a0}"
+  "ba\t\u{a0}meet\u{a0}"              => "meet"
+  "ba\t\u{a0}\t\u{a0}meet"            => "\t\u{a0}meet"
 }
 
 const spaces = " \u{a0}\u{2000}\u{2001}\u{2002}\u{2003}\u{2004}\u{2005}\u{2006}\u{2007}\u{2008}"
@@ -75,6 +76,15 @@ test "no padding changes a gloss, or makes one" (start: [u8], inside: [u8], end:
   // A line is decomposed before it's cut.
   meaning = unicode.nfd(each("a", "\t家", "\u{200c}", "to{drawn_from(spaces, inside)}meet"))
   expect gloss_of("ba\t{before}{meaning}{after}") == meaning
+}
+
+test "a headword and a title line keep their invisible spaces, and a line of them isn't blank" {
+  char = each(spaces.char_list()[1..])
+  expect parse_line(each("{char}ba\tmeet", "ba{char}\tmeet"), place(1), :glossed) fails :unfamiliar(
+    named
+  ) and named == char
+  expect parse_title("{char}a{char}") == unicode.nfc("{char}a{char}")
+  expect Line.read("{char}", place(1), each(Format.all)) is not none
 }
 
 test "a fault in the headword is reported before one in the gloss" {

@@ -69,9 +69,10 @@ def model_key(word, tone_order):
 def typed_gloss(gloss):
     """Returns what follows the headword on its line."""
     if gloss is None:
-        return rng.choice(["", "\t", " \t \t"])
+        return rng.choice(["", "\t", " \t \t", "\t\u00a0\t\u200b"])
     text = unicodedata.normalize(rng.choice(["NFC", "NFD"]), gloss)
-    return rng.choice(["\t", " \t  "]) + text + rng.choice(["", " \t", "\r"])
+    start = rng.choice(["\t", " \t  ", "\t\u2000 \ufeff"])
+    return start + text + rng.choice(["", " \t", "\r", "\u2060\t\u00a0\r"])
 
 
 def typed_title(title):

@@ -77,6 +77,10 @@ for kind, pieces in GLOSS_KINDS.items():
     # This ignores the order of the marks, since Python would take minutes to sort them.
     assert decomposed_counts(first) == decomposed_counts(f"abo\t{gloss}"), kind
 
+padding = "".join(rng.choices(" \u00a0\u2000\u200b\ufeff", k=PIECE_COUNT))
+result = sort("padding", f"abo\t{padding}female{padding}\t{padding}", "--glosses")
+assert (result.returncode, result.stdout) == (0, b"abo\tfemale\nba\nbe\n")
+
 # A title line may hold any marks too, and is quoted with its tabs if it's set aside.
 for kind, pieces in {"marks": MARKS, "tabs": "\ta"}.items():
     title = "".join(rng.choices(pieces, k=PIECE_COUNT)) + "a"

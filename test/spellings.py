@@ -15,6 +15,7 @@ LETTER = f"(?:[eo]\u0323?{TONE}?|[aiumn]{TONE}?|s\u0323?|[bdfghjklprtwy])"
 NUMBER = "(?<![ -])(?:[1-9][0-9]?|[¹²³⁴-⁹][⁰¹²³⁴-⁹]?)"
 HEADWORD = re.compile(f"[ -]*{LETTER}(?:[ -]|{LETTER})*(?:{NUMBER})?", re.ASCII | re.IGNORECASE)
 SUPERSCRIPTS = str.maketrans("0123456789", "⁰¹²³⁴⁵⁶⁷⁸⁹")
+SPACES = " \u00a0\u202f\u205f\u2060\u3000\ufeff" + "".join(map(chr, range(0x2000, 0x200C)))
 AWKWARD = "gbEsn -\u00e9\u1ecd\u0323\u0329\u0300\u0304\u0341"
 AWKWARD_FOR_NUMBERS = "e -\u0329\u0301019⁰¹⁹"
 
@@ -62,12 +63,13 @@ def check(lines):
 
 
 def check_glosses(glosses):
-    """Gives them all to one word. None of them may be empty, or begin or end with a blank."""
+    """Gives them all to one word. At least one has to be listed."""
     listed, refused = {}, []
-    for number, gloss in enumerate(glosses, 1):
+    for number, typed in enumerate(glosses, 1):
+        gloss = typed.lstrip(SPACES).rstrip(SPACES + "\t\f\r")
         if re.search("[\x00-\x08\x0a-\x1f\x7f-\x9f\u2028\u2029\ufffd]", gloss):
             refused.append(number)
-        else:
+        elif gloss:
             listed["ba\t" + unicodedata.normalize("NFC", gloss)] = None
 
     exit_code, rows, errors = sort([f"ba\t{gloss}" for gloss in glosses], "--glosses")
@@ -88,7 +90,8 @@ characters = [
 check([f"{before}{char}" for char in characters for before in ("", "e")])
 for awkward in [AWKWARD, AWKWARD_FOR_NUMBERS]:
     check(["".join(run) for size in range(5) for run in itertools.product(awkward, repeat=size)])
-check_glosses([f"e{char}." for char in characters] + [char for char in characters if char not in " \t\r\f"])
+check_glosses([f"e{char}." for char in characters] + characters)
+check_glosses([gloss for char in characters for gloss in (f"{char}.", f".{char}")])
 
 # Python may know an older Unicode than Stet, which precomposes the glosses. A list still has to read
 # back as itself, so two spellings of a newer character mustn't be printed as two identical lines.
