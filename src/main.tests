@@ -519,3 +519,63 @@ test "an invisible space at either end of a gloss makes no sense of its own" wit
     }
   })
 }
+
+// The report for a line of a quoted cell, given as its place and its quoted text.
+fn in_cell(line: Str) -> Text {
+  "{line} is set aside: it's part of a quoted cell that isn't closed on its line\n"
+}
+
+test "each line of a cell with a line break is set aside, and other quotes are text"
+    with scenarios {
+  input = "ilé\t\"house\nhome\tn.\"\nìṣó\t2\" nail\n"
+    + "omi\t\"water\r\nrain\r\n\r\nsea\"\t\"a \"\"wet\"\"\r\nthing\"\r\najá\t\"dog, hound\"\n"
+  with_tool(() => {
+    expect run_command("sort --glosses", input: input) == CommandResult {
+      exit_code: 1,
+      stdout: "ajá\t\"dog, hound\"\nìṣó\t2\" nail\n",
+      stderr: in_cell("-:1: \"ilé\t\"house\"")
+        + in_cell("-:2: \"home\tn.\"\"")
+        + in_cell("-:4: \"omi\t\"water\"")
+        + in_cell("-:5: \"rain\"")
+        + in_cell("-:7: \"sea\"\t\"a \"\"wet\"\"\"")
+        + in_cell("-:8: \"thing\"\"")
+        + "8 read: 2 listed, 0 merged, 6 set aside\n",
+    }
+  })
+}
+
+test "a title line can open a cell, and a cell ends with its list" with scenarios {
+  files: List<(Str, [u8])> = [
+    ("ade.txt", "Headword\t\"Meaning\nin English\"\nẹja\tfish\nomi\t\u{a0}\"water\noko\tfarm\n"),
+    ("bisi.txt", "Headword\tMeaning\nilé\thouse\n"),
+  ]
+
+  scenarios.run(main, autostart: false, files: files, () => {
+    expect run_command("sort --glosses --titles ade.txt bisi.txt") == CommandResult {
+      exit_code: 1,
+      stdout: "Headword\tMeaning\nẹja\tfish\nilé\thouse\n",
+      stderr: in_cell("ade.txt:1: \"Headword\t\"Meaning\"")
+        + in_cell("ade.txt:2: \"in English\"\"")
+        + in_cell("ade.txt:4: \"omi\t\u{a0}\"water\"")
+        + in_cell("ade.txt:5: \"oko\tfarm\"")
+        + "6 read: 2 listed, 0 merged, 4 set aside\n",
+    }
+  })
+}
+
+test "without --glosses, no line opens a cell" with scenarios {
+  with_tool(() => {
+    expect run_command("sort", input: "\"omi\nilé\noko\"\n") == CommandResult {
+      exit_code: 1,
+      stdout: "ilé\n",
+      stderr: """
+        -:1: "\"omi" is set aside: unfamiliar character " (U+0022)
+        -:3: "oko\"" is set aside: unfamiliar character " (U+0022)
+        3 read: 1 listed, 0 merged, 2 set aside
+
+        """,
+    }
+
+    expect run_command("sort --titles", input: "\"Word\nilé\n").stdout == "\"Word\nilé\n"
+  })
+}
