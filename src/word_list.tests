@@ -110,3 +110,41 @@ test "a title line can't have damage or a control character, even at its start" 
   char = each('\0', '\r', '\u{c}', '\u{85}', '\u{fffd}')
   expect parse_title("{char}Headword") fails :unfamiliar(named) and named == char
 }
+
+table Piece | text: Str {
+  word      | "omi"
+  tab       | "\t"
+  quote     | "\""
+  lf        | "\n"
+  cr_lf     | "\r\n"
+}
+
+// Writes a cell as a spreadsheet does.
+fn saved(cell: [Piece]) -> Text {
+  text = cell.map(piece => piece.text).join("")
+  if cell.all(piece => piece is :word) { text } else { "\"" + text.replace("\"", "\"\"") + "\"" }
+}
+
+test "a spreadsheet's row is listed whole, or all its lines are set aside" (
+  rows: List<List<List<Piece>>>,
+) {
+  var contents = "", whole = List<Int>(), broken = List<Int>()
+  for cells in rows {
+    row = "ba\t" + cells.map(cell => saved(cell)).join("\t")
+    first = contents.count("\n") + 1
+    contents.add("{row}\n")
+    if row.has('\n') {
+      for offset, line in row.lines() {
+        if not line.is_blank() { broken.push(first + offset) }
+      }
+    } else {
+      whole.push(first)
+    }
+  }
+
+  lines = number_lines("a", contents, :glossed, has_titles: each(false, true))
+  sifted = sift(lines, lines.map(line => line.text), :glossed)
+  kept = sifted.titles.map(title => title.line.place) + sifted.found.map(one => one.place)
+  expect kept == whole.map(number => place(number))
+  expect sifted.set_aside.map(aside => aside.line.place) == broken.map(number => place(number))
+}
