@@ -1,7 +1,9 @@
 # Notes
 
 ## Open questions about the spec
-None.
+- **Should a line with an even number of `"` ever open a cell?** By the rule, it doesn't. So if a bare
+  inch mark shares a line with a cell that has a line break, as in `ìṣó⇥2" nail⇥"iron`, the cut gloss is
+  listed. The cell's later lines are read as entries, and the exit code may be 0.
 
 ## Rules that must always hold
 1. Words are in the order of the Yoruba alphabet, where gb, ẹ, ọ and ṣ are letters of their own.
@@ -13,9 +15,9 @@ None.
    A title line prints the same as the one at the top, or is reported with its line number.
 5. An explanation never disagrees with the list.
 6. No word, gloss or title line is listed unless normalizing it a second time changed nothing.
-7. A well-formed word is always listed, unless its gloss sets its line aside. A word with an
-   unfamiliar character never is. Digits are unfamiliar, except in a homograph number. A title line
-   holds no word or gloss.
+7. A well-formed word is always listed, unless its gloss or a quoted cell sets its line aside. A word
+   with an unfamiliar character never is. Digits are unfamiliar, except in a homograph number. A title
+   line holds no word or gloss.
 8. Two different entries never print as the same text.
 9. With `--glosses`, every gloss is printed beside the very word and number that it came with, or
    its line is set aside.
@@ -23,6 +25,8 @@ None.
 11. With `--titles`, one title line at most is printed in the list, and it comes before every entry.
     Without it, no line is a title line.
 12. A sort that runs to its end exits with 0 just when no line was set aside or left out.
+13. With `--glosses`, no line of a quoted cell that's left open at a line's end is ever listed, and
+    each that isn't blank is reported. README.md says which lines those are.
 
 ## Other rules
 - In a headword, the vertical line below (e̩, U+0329) is the underdot, and is printed as it.
@@ -70,7 +74,8 @@ None.
 - The report quotes the whole line, with the blanks at its ends.
 - Each different gloss of a word gets a line, in the order in which they were first read. A word's
   bare lines merge into its first gloss, and it prints alone if it has none.
-- Quotation marks are ordinary text, so a spreadsheet cell with a line break in it is two lines.
+- The spaces that may come before the `"` that opens a cell are those above. The line that closes a
+  cell never opens another. Being in a cell is reported before any other fault.
 - "Listed" counts the lines that are printed.
 
 ### Title lines

@@ -38,7 +38,7 @@ A list is a UTF-8 file with one headword on each line. With no file, `sort` read
 | Exit code | Meaning |
 |-|-|
 | 0 | No line was set aside or left out. |
-| 1 | A title line was left out, or some lines were set aside: for an unfamiliar character, a mark on the wrong letter, two dots or two tones on one letter, two spaces in a row, having no letters, or a gloss or title line that's damaged or has a control character or a line separator. The rest are listed. |
+| 1 | A title line was left out, or some lines were set aside: for an unfamiliar character, a mark on the wrong letter, two dots or two tones on one letter, two spaces in a row, having no letters, being part of a quoted cell that isn't closed on its line, or a gloss or title line that's damaged or has a control character or a line separator. The rest are listed. |
 | 2 | An option was wrong, a file couldn't be read, or Python couldn't start. There's no list. |
 | 3 | Python's answer failed its check, or the output couldn't be written. |
 | 101 | Python was killed or crashed. There's no list. |
@@ -64,6 +64,14 @@ Spaces at either end of a gloss are dropped, including no-break and zero-width o
 
 Spaces don't stand for the tab. With or without `--glosses`, a headword with two spaces in a row is set
 aside. But `omi water`, with one space, can't be told from a phrase, and is listed as a headword.
+
+A spreadsheet's cell with a line break in it is set aside. With `--glosses`, a line opens a cell if it
+has an odd number of `"`, and any of its columns begins with one, after any spaces. A title line can too.
+That line is set aside, and so is each later one that isn't blank, up to and including the next with an
+odd number of `"`, or else to the end of that list.
+
+Otherwise quotation marks are ordinary text, as in `2" nail`. So `"a, b"` keeps them, and doesn't merge
+with `a, b`. A line with an even number opens no cell, even if one of them is an inch mark.
 
 ### Column titles
 With `sort --titles`, each list's first line that isn't blank is its title line, in any language. It
@@ -108,6 +116,8 @@ text, so they hold of what was typed only if that answer is right, which is test
 **Proved,** for any input, when a command runs to its end (exit code 0 or 1):
 - **Reading.** `sort` reads each file that's named, and every line that isn't blank, with its number.
   With `--titles` the first in each file is a title line, and no other line ever is.
+- **Quoted cells.** With `--glosses`, the lines of a cell that's opened as above, and no others, are set
+  aside for that. None of them is listed or printed at the top.
 - **Setting aside.** Any other line is listed if its headword is a well-formed Yoruba word, with or
   without a number, and its gloss has no damage (�), no line separator and no control character but
   tabs. Otherwise it's set aside, for its first fault. A headword with an unfamiliar character, or with

@@ -43,7 +43,7 @@ type Reading {
   claim @tones.size == @letters.size
 
 // Why an editor has to look at a line.
-pub type Problem = unfamiliar(Char) | misplaced_mark(Char) | two_spaces | no_letters
+pub type Problem = unfamiliar(Char) | misplaced_mark(Char) | two_spaces | no_letters | open_cell
 
 pub fn Headword.parse(decomposed: Str) -> Headword {
   // No mark is lost, so two texts only give the same Headword with the same marks and number.

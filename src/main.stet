@@ -175,7 +175,7 @@ fn explain(word: [u8], other: [u8], order: ToneOrder) -> u8 {
     asked is [first, second]
       and first.text == word.trim().utf8_lossy()
       and second.text == other.trim().utf8_lossy()
-      and not (first.is_title or second.is_title)
+      and not (first.is_title or second.is_title or first.is_in_cell or second.is_in_cell)
   }
 
   claim if succeeds {

@@ -146,6 +146,7 @@ fn problem_text(problem: Problem) -> Text {
     :misplaced_mark(mark) => "misplaced or extra mark {char_text(mark)}"
     :two_spaces => "it has two spaces in a row"
     :no_letters => "it has no letters"
+    :open_cell => "it's part of a quoted cell that isn't closed on its line"
   }
 }
 

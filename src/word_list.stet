@@ -1,6 +1,7 @@
 // Divides the lines of contributors' lists into headwords, title lines and those that an editor has
 // to look at.
 import unicode/forms
+import ./cell
 import ./dictionary { Occurrence, Place }
 import ./gloss { Gloss }
 import ./headword { Headword, Problem }
@@ -10,7 +11,13 @@ import ./padding
 // Whether a tab in a line ends its headword and begins a gloss.
 pub type Format = plain | glossed
 
-pub data Line { place: Place, text: Text, is_title: Bool = false }
+pub data Line {
+  place: Place,
+  text: Text,
+  is_title: Bool = false,
+  // It's part of a quoted cell that has a line break, or is never closed.
+  is_in_cell: Bool = false,
+}
 
 // Returns the lines of a list that aren't blank.
 pub fn number_lines(
@@ -22,13 +29,18 @@ pub fn number_lines(
   claim are_lines_of(result, list_name, contents, format, has_titles)
 
   rows = (contents.strip_prefix("\u{feff}") else contents).lines()
-  var lines = List<Line>()
+  var lines = List<Line>(), is_cell_open = false
   for index, row in rows {
     invariant are_numbered(lines, list_name, rows_of(contents), format, has_titles, index)
+    invariant is_cell_open == (format is :glossed and cell.is_open_before(rows_of(contents), index))
+
+    was_cell_open = is_cell_open
+    is_cell_open = format is :glossed and cell.is_open_after(row, was_cell_open)
 
     place = Place { list_name, line_number: index + 1 }
     is_title = has_titles and lines.is_empty()
-    if Line.read(row, place, format, is_title) is some(line) { lines.push(line) }
+    is_in_cell = was_cell_open or is_cell_open
+    if Line.read(row, place, format, is_title, is_in_cell) is some(line) { lines.push(line) }
   }
 
   lines
@@ -65,6 +77,7 @@ spec fn are_numbered(
     lines[nth].place.list_name == list_name
       and lines[nth].place.line_number == at + 1
       and lines[nth].is_title == (has_titles and nth == 0)
+      and lines[nth].is_in_cell == (format is :glossed and cell.covers(rows, at))
       and if format is :glossed or lines[nth].is_title {
         lines[nth].text == rows[at].utf8_lossy()
       } else {
@@ -75,14 +88,20 @@ spec fn are_numbered(
 
 // Returns none for a blank line. Bytes that aren't UTF-8 become U+FFFD, which is unfamiliar, so
 // their line is set aside like any other.
-fn Line.read(bytes: [u8], take place: Place, format: Format, is_title: Bool = false) -> Line? {
+fn Line.read(
+  bytes: [u8],
+  take place: Place,
+  format: Format,
+  is_title: Bool = false,
+  is_in_cell: Bool = false,
+) -> Line? {
   trimmed = bytes.trim()
   if trimmed.is_empty() { return none }
 
   // A glossed line is kept whole, since a tab at its start means that it has no headword.
   // So is a title line, whose first column may have no title.
   kept = if format is :glossed or is_title { bytes } else { trimmed }
-  Line { place, text: kept.utf8_lossy(), is_title }
+  Line { place, text: kept.utf8_lossy(), is_title, is_in_cell }
 }
 
 pub data SetAside { line: Line, problem: Problem }
@@ -114,6 +133,11 @@ pub fn sift(lines: [Line], decomposed: [Text], format: Format) -> Sifted {
     }
   }
 
+  // So does each line of a cell that has a line break, whatever else is right or wrong with it.
+  claim every line in lines {
+    if line.is_in_cell { result.set_aside.has(SetAside { line, problem: :open_cell }) }
+  }
+
   var sifted = Sifted {}
   for index, line in lines {
     invariant are_found(sifted.found, lines, decomposed, format, index)
@@ -122,6 +146,7 @@ pub fn sift(lines: [Line], decomposed: [Text], format: Format) -> Sifted {
 
     proof orthography.stranger_spoils_word(headword_in(decomposed[index], format))
     {
+      if line.is_in_cell { fail Problem.open_cell }
       if line.is_title {
         sifted.titles.push(Title { line, text: parse_title(decomposed[index]) })
       } else {
@@ -189,6 +214,7 @@ spec fn is_first_problem(problem: Problem, line: Str, format: Format) -> Bool {
 }
 
 spec fn is_kept(line: Line, decomposed: Str, format: Format) -> Bool {
+  if line.is_in_cell { return false }
   if not line.is_title { return is_well_formed(decomposed, format) }
   gloss.is_sound(utf8_chars(decomposed.trim_end()))
 }
@@ -256,7 +282,9 @@ spec fn are_set_aside(
   indexes = range_list(0, count).filter(at => not is_kept(lines[at], decomposed[at], format))
   asides.size == indexes.size and every nth, at in indexes {
     asides[nth].line == lines[at]
-      and if lines[at].is_title {
+      and if lines[at].is_in_cell {
+        asides[nth].problem is :open_cell
+      } else if lines[at].is_title {
         gloss.has_problem(utf8_chars(decomposed[at].trim_end()), asides[nth].problem)
       } else {
         is_first_problem(asides[nth].problem, decomposed[at], format)

@@ -147,4 +147,5 @@ test "a spreadsheet's row is listed whole, or all its lines are set aside" (
   kept = sifted.titles.map(title => title.line.place) + sifted.found.map(one => one.place)
   expect kept == whole.map(number => place(number))
   expect sifted.set_aside.map(aside => aside.line.place) == broken.map(number => place(number))
+  expect sifted.set_aside.all(aside => aside.problem is :open_cell)
 }
