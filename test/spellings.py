@@ -63,11 +63,14 @@ def check(lines):
 
 
 def check_glosses(glosses):
-    """Gives them all to one word. At least one has to be listed."""
-    listed, refused = {}, []
+    """Gives them all to one word. At least one has to be listed, and none may have two quotation marks."""
+    listed, refused, is_cell_open = {}, [], False
     for number, typed in enumerate(glosses, 1):
         gloss = typed.lstrip(SPACES).rstrip(SPACES + "\t\f\r")
-        if re.search("[\x00-\x08\x0a-\x1f\x7f-\x9f\u2028\u2029\ufffd]", gloss):
+        if is_cell_open or gloss.startswith('"'):
+            is_cell_open ^= gloss.count('"') % 2 == 1
+            refused.append(number)
+        elif re.search("[\x00-\x08\x0a-\x1f\x7f-\x9f\u2028\u2029\ufffd]", gloss):
             refused.append(number)
         elif gloss:
             listed["ba\t" + unicodedata.normalize("NFC", gloss)] = None
@@ -90,7 +93,9 @@ characters = [
 check([f"{before}{char}" for char in characters for before in ("", "e")])
 for awkward in [AWKWARD, AWKWARD_FOR_NUMBERS]:
     check(["".join(run) for size in range(5) for run in itertools.product(awkward, repeat=size)])
-check_glosses([f"e{char}." for char in characters] + characters)
+
+# A quotation mark alone opens a cell that nothing closes, so it goes last.
+check_glosses([f"e{char}." for char in characters] + sorted(characters, key=lambda char: char == '"'))
 check_glosses([gloss for char in characters for gloss in (f"{char}.", f".{char}")])
 
 # Python may know an older Unicode than Stet, which precomposes the glosses. A list still has to read
