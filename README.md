@@ -164,5 +164,6 @@ without that check.
 test/large.py compares the built program with a plain model on 200,000 lines, on 50,000 with glosses,
 and on shorter lists with title lines. test/spellings.py does so on every character that Python's
 Unicode defines, in a headword and in a gloss, and on every short run of awkward letters, marks and
-digits. test/long_lines.py checks that no kind of very long line holds up a run. A million lines took
+digits. test/merges.py mixes quotation marks, invisible spaces and line separators, and sorts each merge
+again. test/long_lines.py checks that no kind of very long line holds up a run. A million lines took
 under 6 seconds and 1 GB, and with glosses about 8 seconds and 1.1 GB.

@@ -81,6 +81,10 @@ padding = "".join(rng.choices(" \u00a0\u2000\u200b\ufeff", k=PIECE_COUNT))
 result = sort("padding", f"abo\t{padding}female{padding}\t{padding}", "--glosses")
 assert (result.returncode, result.stdout) == (0, b"abo\tfemale\nba\nbe\n")
 
+# Only the last of these columns opens a cell.
+result = sort("columns", "abo" + '\t\u00a0a""' * PIECE_COUNT + f'\t{padding}"', "--glosses")
+assert (result.returncode, result.stdout) == (1, b"be\n")
+
 # A title line may hold any marks too, and is quoted with its tabs if it's set aside.
 for kind, pieces in {"marks": MARKS, "tabs": "\ta"}.items():
     title = "".join(rng.choices(pieces, k=PIECE_COUNT)) + "a"

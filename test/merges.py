@@ -1,0 +1,60 @@
+#!/usr/bin/env python3
+"""Merges many short lists of awkward lines, in which quotes, padding and separators all meet.
+
+Each list is compared with a plain model of which lines are in a quoted cell. The merge has to exit
+with 0 just when it reports no line, and to come back unchanged when it's sorted again.
+"""
+import os
+import random
+import re
+import subprocess
+
+SPACES = " \u00a0\u2000\u200b\ufeff"
+HEADWORDS = ["ba", "il\u00e9", "omi", "omi ba", " ba ", "omi  ba", "", "\ufeff"]
+PIECES = ["a", "\u0301", "\t", "\t", '"', '\t"', '""', "\r", "\u2028", *SPACES]
+IN_CELL = "is set aside: it's part of a quoted cell that isn't closed on its line"
+rng = random.Random(1)
+
+
+def make_line():
+    return rng.choice(HEADWORDS) + rng.choice(["", "\t", "\t"]) + "".join(rng.choices(PIECES, k=rng.randint(0, 4)))
+
+
+def numbers_in_cells(lines):
+    numbered = ((number, line) for number, line in enumerate(lines, 1) if line.strip(" \t\r"))
+    for number, line in numbered:
+        if line.count('"') % 2 and re.search(f'(^|\t)[{SPACES}]*"', line):
+            yield number
+            for later_number, later in numbered:
+                yield later_number
+                if later.count('"') % 2:
+                    break
+
+
+def sort(*arguments, input=b""):
+    result = subprocess.run([os.environ["PROGRAM"], "sort", *arguments], input=input, capture_output=True)
+    return result.returncode, result.stdout, result.stderr.decode().split("\n")[:-2]
+
+
+def check(options, list_count, most_lines):
+    names, in_cells = [f"list{nth}" for nth in range(list_count)], []
+    for name in names:
+        lines = [make_line() for _ in range(rng.randint(0, most_lines))]
+        with open(name, "wb") as file:
+            file.write(("\ufeff" + "\n".join(lines)).encode())
+        if "--glosses" in options:
+            in_cells += [f"{name}:{number}" for number in numbers_in_cells(lines)]
+
+    exit_code, merged, reports = sort(*options, *names)
+    assert exit_code == (1 if reports else 0), reports
+    assert [report.split(": ")[0] for report in reports if report.endswith(IN_CELL)] == in_cells
+    assert sort(*options, input=merged) == (0, merged, []), "the list didn't come back unchanged"
+
+    _, with_sources, _ = sort(*options, "--sources", *names)
+    assert not set(re.findall(r"list\d+:\d+", with_sources.decode())) & set(in_cells)
+
+
+for options in [[], ["--titles"], ["--glosses"], ["--glosses", "--titles"]]:
+    check(options, list_count=500, most_lines=40)
+    for _ in range(8):
+        check(options, list_count=2, most_lines=2)
