@@ -2,8 +2,8 @@
 
 ## Open questions about the spec
 - **Should a line with an even number of `"` ever open a cell?** By the rule, it doesn't. So if a bare
-  inch mark shares a line with a cell that has a line break, as in `ìṣó⇥2" nail⇥"iron`, the cut gloss is
-  listed. The cell's later lines are read as entries, and the exit code may be 0.
+  inch mark shares a line with a cell that has a line break, as in `ìṣó\t2" nail\t"iron`, the cut gloss
+  is listed. The cell's later lines are read as entries, and the exit code may be 0.
 
 ## Rules that must always hold
 1. Words are in the order of the Yoruba alphabet, where gb, ẹ, ọ and ṣ are letters of their own.
@@ -41,8 +41,8 @@
   command: "it has two spaces in a row".
 - Only the keyboard's space (U+0020) and hyphen (U+002D) are familiar. Their lookalikes are set aside.
 - A character is judged by what it decomposes to, so the Kelvin sign (U+212A) is a K.
-- A line with several faults is set aside for the first one in its decomposed text. Having no letters
-  counts last, so `-  -` is set aside for its spaces.
+- A line with several faults is set aside for the first one in its decomposed text. Of a headword's
+  faults, having no letters counts last, so `-  -` is set aside for its spaces.
 - A word that isn't UTF-8 is set aside, by either command. No word is set aside for its length.
 - A list may have LF or CR LF line ends, and may begin with a byte-order mark. Blank lines hold no
   headword, but they count in line numbers.

@@ -118,10 +118,11 @@ text, so they hold of what was typed only if that answer is right, which is test
   With `--titles` the first in each file is a title line, and no other line ever is.
 - **Quoted cells.** With `--glosses`, the lines of a cell that's opened as above, and no others, are set
   aside for that. None of them is listed or printed at the top.
-- **Setting aside.** Any other line is listed if its headword is a well-formed Yoruba word, with or
-  without a number, and its gloss has no damage (�), no line separator and no control character but
-  tabs. Otherwise it's set aside, for its first fault. A headword with an unfamiliar character, or with
-  two spaces in a row, is never listed. src/orthography.stet says what's well formed.
+- **Setting aside.** A line that's neither a title line nor in such a cell is listed if its headword is a
+  well-formed Yoruba word, with or without a number, and its gloss has no damage (�), no line separator
+  and no control character but tabs. Otherwise it's set aside, for its first fault. A headword with an
+  unfamiliar character, or with two spaces in a row, is never listed. src/orthography.stet says what's
+  well formed.
 - **Letters and tones.** A word is read with just the letters, tones, hyphens, spaces, capitals and
   number that it has, and gb, ẹ, ọ and ṣ are letters of their own.
 - **Merging.** Identical headwords are merged, and no others are. Both kinds of underdot count as one,
@@ -132,9 +133,9 @@ text, so they hold of what was typed only if that answer is right, which is test
   order first read, and its lines with no gloss merge into the first. `--sources` gives just the places
   of the lines that were merged, in the order read.
 - **Title lines.** A title line loses the blanks at its end. If it then has damage, a line separator
-  or a control character other than a tab, it's set aside. The first sound one is printed before every
-  entry, precomposed. No later one is printed in the list, and each that differs from it is reported with
-  its file and line number. Sound title lines aren't in the counts.
+  or a control character other than a tab, or if it opens a cell, it's set aside. The first sound one is
+  printed before every entry, precomposed. No later one is printed in the list, and each that differs from
+  it is reported with its file and line number. Sound title lines aren't in the counts.
 - **Order.** The list follows all six steps above, with the tones in the chosen order. It makes no
   difference to a word's place what its glosses are, or where, when or how often it was read.
 - **Printing.** `sort` prints each entry once, and two different words never print as the same text.
@@ -155,7 +156,8 @@ without that check.
   and no character is lost. A wrong answer that stayed the same a second time would pass the check.
 - The reasons that are printed: why a line is set aside or left out, and why one word comes before
   another or is the same. That includes the letters, positions and numbers that they name.
-- That precomposing puts no tab in a word, and no line break in a word, a gloss or a title line.
+- That precomposing puts no tab in a word, and no line break or line separator in a word, a gloss or a
+  title line.
 - That a list printed without `--sources`, and sorted again with the same options, comes back unchanged.
 - Reading the command line, including the options and `explain`'s two words, and exiting with the
   command's result.
