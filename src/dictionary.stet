@@ -2,7 +2,7 @@
 part proofs/dictionary
 
 import ./comparison { comes_before }
-import ./gloss { Gloss }
+import ./free_text { FreeText }
 import ./headword { Headword }
 import ./sort_key { SortKey }
 import ./tone_order { ToneOrder }
@@ -10,13 +10,13 @@ import ./tone_order { ToneOrder }
 pub data Place { list_name: Text, line_number: Int }
 
 // A line of a list. It's bare if it has no gloss.
-pub data Occurrence { word: Headword, gloss: Gloss? = none, place: Place }
+pub data Occurrence { word: Headword, gloss: FreeText? = none, place: Place }
 
 // A word of the dictionary. Each of its senses is printed on a line of its own.
 pub data Entry { word: Headword, senses: List<Sense> }
 
 // One gloss of a word, or its lack of any, with the places of the lines that were merged into it.
-pub data Sense { gloss: Gloss?, places: List<Place> }
+pub data Sense { gloss: FreeText?, places: List<Place> }
 
 pub fn compile(found: [Occurrence], order: ToneOrder) -> List<Entry> {
   claim is_dictionary(result, found, order)
@@ -105,7 +105,7 @@ spec fn are_senses_of(senses: [Sense], lines: [Occurrence]) -> Bool {
 }
 
 // The different glosses, in the order in which they were first read.
-spec fn glosses_in(lines: [Occurrence]) -> [Gloss] {
+spec fn glosses_in(lines: [Occurrence]) -> [FreeText] {
   claim every one in lines {
     if one.gloss is some(gloss) { result.has(gloss) }
   }
@@ -153,7 +153,7 @@ fn merge_glosses(lines: [Occurrence]) -> List<Sense> {
   some(main_gloss) = lines.first_where(one => one.gloss is not none)?.gloss
     else return [Sense { gloss: none, places: lines.map(one => one.place) }]
 
-  var sources = Map<Gloss, List<Place>>()
+  var sources = Map<FreeText, List<Place>>()
   for at, one in lines {
     invariant sources.keys() == keys_in(lines[..at], main_gloss)
     invariant every gloss, places in sources {

@@ -8,7 +8,7 @@ fn compiled(lines: [Str], order: ToneOrder = low_mid_high) -> List<Text> {
     (headword, meaning) = typed.cut(':')
     found.push(Occurrence {
       word: word(headword),
-      gloss: if meaning is some(text) { Gloss.parse(text) } else { none },
+      gloss: if meaning is some(text) { FreeText.parse(text) } else { none },
       place: Place { list_name: "a", line_number: index + 1 },
     })
   }

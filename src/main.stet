@@ -5,7 +5,7 @@ import system
 import ./decomposition
 import ./dictionary { Place }
 import ./explanation
-import ./gloss { Gloss }
+import ./free_text { FreeText }
 import ./headword { Headword }
 import ./report
 import ./tone_order { ToneOrder, low_mid_high }
@@ -14,7 +14,7 @@ import ./word_list { Format, Line }
 // In every command, words, glosses and titles are only made from text that normalizing again left
 // alone.
 claim never uses Headword.parse except [word_list.sift]
-claim never uses Gloss.parse except [word_list.sift]
+claim never uses FreeText.parse except [word_list.sift]
 
 claim before word_list.sift(lines, decomposed, _) {
   last decomposition.decompose(texts) returned checked

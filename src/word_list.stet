@@ -3,7 +3,7 @@
 import unicode/forms
 import ./cell
 import ./dictionary { Occurrence, Place }
-import ./gloss { Gloss }
+import ./free_text { FreeText }
 import ./headword { Headword, Problem }
 import ./orthography { has_problem, has_stranger, is_headword, word_chars }
 import ./padding
@@ -160,8 +160,7 @@ pub fn sift(lines: [Line], decomposed: [Text], format: Format) -> Sifted {
   sifted
 }
 
-// A title line may be in any language, so it's read as a gloss is.
-fn parse_title(decomposed: Str) -> Text { Gloss.parse(decomposed.trim_end()).text }
+fn parse_title(decomposed: Str) -> Text { FreeText.parse(decomposed.trim_end()).text }
 
 // A line is decomposed whole and only cut here, so a gloss can't get parted from its word.
 fn parse_line(decomposed: Str, place: Place, format: Format) -> Occurrence {
@@ -179,7 +178,7 @@ fn parse_line(decomposed: Str, place: Place, format: Format) -> Occurrence {
   (before, after) = decomposed.cut('\t')
   word = Headword.parse(before.trim())
   meaning = padding.trim_end(padding.trim_start(after else ""))
-  Occurrence { word, gloss: if meaning.is_empty() { none } else { Gloss.parse(meaning) }, place }
+  Occurrence { word, gloss: if meaning.is_empty() { none } else { FreeText.parse(meaning) }, place }
 }
 
 spec fn headword_in(line: Str, format: Format) -> Str {
@@ -193,7 +192,7 @@ spec fn gloss_in(line: Str, format: Format) -> [Int] {
 }
 
 spec fn is_well_formed(line: Str, format: Format) -> Bool {
-  is_headword(word_chars(headword_in(line, format))) and gloss.is_sound(gloss_in(line, format))
+  is_headword(word_chars(headword_in(line, format))) and free_text.is_sound(gloss_in(line, format))
 }
 
 spec fn is_read_from(one: Occurrence, line: Str, format: Format) -> Bool {
@@ -210,13 +209,13 @@ spec fn is_read_from(one: Occurrence, line: Str, format: Format) -> Bool {
 spec fn is_first_problem(problem: Problem, line: Str, format: Format) -> Bool {
   chars = word_chars(headword_in(line, format))
   if not is_headword(chars) { return has_problem(chars, problem) }
-  gloss.has_problem(gloss_in(line, format), problem)
+  free_text.has_problem(gloss_in(line, format), problem)
 }
 
 spec fn is_kept(line: Line, decomposed: Str, format: Format) -> Bool {
   if line.is_in_cell { return false }
   if not line.is_title { return is_well_formed(decomposed, format) }
-  gloss.is_sound(utf8_chars(decomposed.trim_end()))
+  free_text.is_sound(utf8_chars(decomposed.trim_end()))
 }
 
 spec fn accounts_for(sifted: Sifted, line: Line, decomposed: Str, format: Format) -> Bool {
@@ -285,7 +284,7 @@ spec fn are_set_aside(
       and if lines[at].is_in_cell {
         asides[nth].problem is :open_cell
       } else if lines[at].is_title {
-        gloss.has_problem(utf8_chars(decomposed[at].trim_end()), asides[nth].problem)
+        free_text.has_problem(utf8_chars(decomposed[at].trim_end()), asides[nth].problem)
       } else {
         is_first_problem(asides[nth].problem, decomposed[at], format)
       }

@@ -79,7 +79,7 @@ proof fn first_senses_add_up(senses: [Sense], lines: [Occurrence], count: Int) {
 }
 
 // True if the line is a source of one of the first senses, which have these glosses.
-spec fn is_under(line: Occurrence, glosses: [Gloss]) -> Bool {
+spec fn is_under(line: Occurrence, glosses: [FreeText]) -> Bool {
   if line.gloss is some(gloss) { glosses.has(gloss) } else { true }
 }
 
@@ -90,24 +90,24 @@ proof fn first_gloss_leads(lines: [Occurrence]) {
 }
 
 // The keys of the map in `merge_glosses`, once it has read these lines.
-spec fn keys_in(lines: [Occurrence], main_gloss: Gloss) -> [Gloss] {
+spec fn keys_in(lines: [Occurrence], main_gloss: FreeText) -> [FreeText] {
   last = lines.last() else return []
   earlier = keys_in(lines[..lines.size - 1], main_gloss)
   key = last.gloss else main_gloss
   if earlier.has(key) { earlier } else { earlier + [key] }
 }
 
-spec fn places_under(key: Gloss, lines: [Occurrence], main_gloss: Gloss) -> [Place] {
+spec fn places_under(key: FreeText, lines: [Occurrence], main_gloss: FreeText) -> [Place] {
   lines.filter(one => (one.gloss else main_gloss) == key).map(one => one.place)
 }
 
-proof fn keys_cover_lines(lines: [Occurrence], main_gloss: Gloss) {
+proof fn keys_cover_lines(lines: [Occurrence], main_gloss: FreeText) {
   claim every one in lines { keys_in(lines, main_gloss).has(one.gloss else main_gloss) }
 
   if lines.size > 0 { keys_cover_lines(lines[..lines.size - 1], main_gloss) }
 }
 
-proof fn keys_are_glosses(lines: [Occurrence], main_gloss: Gloss) {
+proof fn keys_are_glosses(lines: [Occurrence], main_gloss: FreeText) {
   require (glosses_in(lines).first() else main_gloss) == main_gloss
   claim keys_in(lines, main_gloss)
     == if glosses_in(lines).is_empty() and lines.size > 0 {
@@ -119,7 +119,7 @@ proof fn keys_are_glosses(lines: [Occurrence], main_gloss: Gloss) {
   if lines.size > 0 { keys_are_glosses(lines[..lines.size - 1], main_gloss) }
 }
 
-proof fn keys_make_senses(senses: [Sense], lines: [Occurrence], main_gloss: Gloss) {
+proof fn keys_make_senses(senses: [Sense], lines: [Occurrence], main_gloss: FreeText) {
   require glosses_in(lines).first() == main_gloss, senses.size == keys_in(lines, main_gloss).size
   require every nth, key in keys_in(lines, main_gloss) {
     senses[nth].gloss == key and senses[nth].places == places_under(key, lines, main_gloss)

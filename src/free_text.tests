@@ -1,4 +1,4 @@
-test "a gloss is precomposed" { expect Gloss.parse("cafe\u{301}").text == "caf\u{e9}" }
+test "a gloss is precomposed" { expect FreeText.parse("cafe\u{301}").text == "caf\u{e9}" }
 
 test "nothing else in a gloss changes, whatever its language" {
   text = each(
@@ -9,21 +9,21 @@ test "nothing else in a gloss changes, whatever its language" {
     "خانه\u{200c}ها\u{200f}",
     "a\u{2027}\u{202a}b",
   )
-  expect Gloss.parse(text).text == text
+  expect FreeText.parse(text).text == text
 }
 
 test "damage and control characters are refused, and the first is named" {
   char = each('\0', '\u{8}', '\n', '\r', '\u{1f}', '\u{7f}', '\u{85}', '\u{9f}', '\u{fffd}')
-  expect Gloss.parse("a\tb{char}\x1b") fails :unfamiliar(named) and named == char
+  expect FreeText.parse("a\tb{char}\x1b") fails :unfamiliar(named) and named == char
 }
 
 test "a line or paragraph separator is refused, wherever it is" {
   char = each('\u{2028}', '\u{2029}')
-  expect Gloss.parse(each("{char}a", "a{char}\x1b", "a{char}")) fails :unfamiliar(named)
+  expect FreeText.parse(each("{char}a", "a{char}\x1b", "a{char}")) fails :unfamiliar(named)
     and named == char
 }
 
 // U+105C9 is U+105D2 with a dot above, which Python only knows from 3.14.
 test "glosses that print alike are the same, even if Python left them different" {
-  expect Gloss.parse("\u{105c9}") == Gloss.parse("\u{105d2}\u{307}")
+  expect FreeText.parse("\u{105c9}") == FreeText.parse("\u{105d2}\u{307}")
 }

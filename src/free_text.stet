@@ -1,15 +1,15 @@
-// Reads decomposed text as the meaning of a headword, which may be in any language.
+// Reads a gloss or a title line. Unlike a headword, either may be in any language.
 import unicode
 import unicode/forms
 import ./headword { Problem }
 
-pub type Gloss {
-  // This is precomposed, so that glosses are the same just when they print the same. Python's text
+pub type FreeText {
+  // This is precomposed, so that two are the same just when they print the same. Python's text
   // wouldn't do for that, since it leaves alone the marks that are newer than its Unicode.
   pub readonly text: Text,
 }
 
-pub fn Gloss.parse(decomposed: Str) -> Gloss {
+pub fn FreeText.parse(decomposed: Str) -> FreeText {
   claim if succeeds { result.is_spelled(utf8_chars(decomposed)) }
   claim succeeds == is_sound(utf8_chars(decomposed))
   claim if fails problem { has_problem(utf8_chars(decomposed), problem) }
@@ -25,11 +25,11 @@ pub fn Gloss.parse(decomposed: Str) -> Gloss {
   }
 
   proof forms.form_matches_spec(:nfc, decomposed)
-  Gloss { text: unicode.nfc(decomposed) }
+  FreeText { text: unicode.nfc(decomposed) }
 }
 
-// Nothing changes in a gloss but for precomposing it.
-pub spec fn Gloss.is_spelled(self, decomposed: [Int]) -> Bool {
+// Nothing changes in the text but for precomposing it.
+pub spec fn FreeText.is_spelled(self, decomposed: [Int]) -> Bool {
   utf8_chars(@text) == forms.normalize_spec(:nfc, decomposed)
 }
 
@@ -47,7 +47,7 @@ spec fn is_line_break(char: Int) -> Bool {
   char is '\n' | '\u{b}' | '\u{c}' | '\r' | '\u{85}' | '\u{2028}' | '\u{2029}'
 }
 
-// True if the problem names the first character that a gloss can't have.
+// True if the problem names the first character that a gloss or a title line can't have.
 pub spec fn has_problem(chars: [Int], problem: Problem) -> Bool {
   :unfamiliar(char) = problem else return false
   any at in 0..chars.size {
