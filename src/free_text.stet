@@ -1,7 +1,6 @@
 // Reads a gloss or a title line. Unlike a headword, either may be in any language.
 import unicode
 import unicode/forms
-import ./headword { Problem }
 
 pub type FreeText {
   // This is precomposed, so that two are the same just when they print the same. Python's text
@@ -9,10 +8,13 @@ pub type FreeText {
   pub readonly text: Text,
 }
 
+// The text has this character, which is damage, a line separator or a control character.
+pub data BadChar { char: Char }
+
 pub fn FreeText.parse(decomposed: Str) -> FreeText {
   claim if succeeds { result.is_spelled(utf8_chars(decomposed)) }
   claim succeeds == is_sound(utf8_chars(decomposed))
-  claim if fails problem { has_problem(utf8_chars(decomposed), problem) }
+  claim if fails bad { is_first_bad_char(bad.char, utf8_chars(decomposed)) }
 
   // No other line can hide inside a gloss or a title line.
   claim if succeeds {
@@ -21,7 +23,7 @@ pub fn FreeText.parse(decomposed: Str) -> FreeText {
 
   for char in decomposed.chars {
     is_control = char is '\0'..='\u{1f}' | '\u{7f}'..='\u{9f}' and char != '\t'
-    if is_control or char is '\u{2028}' | '\u{2029}' | '\u{fffd}' { fail Problem.unfamiliar(char) }
+    if is_control or char is '\u{2028}' | '\u{2029}' | '\u{fffd}' { fail BadChar { char } }
   }
 
   proof forms.form_matches_spec(:nfc, decomposed)
@@ -47,9 +49,8 @@ spec fn is_line_break(char: Int) -> Bool {
   char is '\n' | '\u{b}' | '\u{c}' | '\r' | '\u{85}' | '\u{2028}' | '\u{2029}'
 }
 
-// True if the problem names the first character that a gloss or a title line can't have.
-pub spec fn has_problem(chars: [Int], problem: Problem) -> Bool {
-  :unfamiliar(char) = problem else return false
+// True if this is the first character that a gloss or a title line can't have.
+pub spec fn is_first_bad_char(char: Char, chars: [Int]) -> Bool {
   any at in 0..chars.size {
     chars[at] == Int(char) and is_sound(chars[..at]) and not is_sound(chars[..at + 1])
   }

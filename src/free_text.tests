@@ -14,13 +14,13 @@ test "nothing else in a gloss changes, whatever its language" {
 
 test "damage and control characters are refused, and the first is named" {
   char = each('\0', '\u{8}', '\n', '\r', '\u{1f}', '\u{7f}', '\u{85}', '\u{9f}', '\u{fffd}')
-  expect FreeText.parse("a\tb{char}\x1b") fails :unfamiliar(named) and named == char
+  expect FreeText.parse("a\tb{char}\x1b") fails BadChar(bad) and bad.char == char
 }
 
 test "a line or paragraph separator is refused, wherever it is" {
   char = each('\u{2028}', '\u{2029}')
-  expect FreeText.parse(each("{char}a", "a{char}\x1b", "a{char}")) fails :unfamiliar(named)
-    and named == char
+  expect FreeText.parse(each("{char}a", "a{char}\x1b", "a{char}")) fails BadChar(bad)
+    and bad.char == char
 }
 
 // U+105C9 is U+105D2 with a dot above, which Python only knows from 3.14.

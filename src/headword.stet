@@ -42,8 +42,8 @@ type Reading {
 }
   claim @tones.size == @letters.size
 
-// Why an editor has to look at a line.
-pub type Problem = unfamiliar(Char) | misplaced_mark(Char) | two_spaces | no_letters | open_cell
+// Why a text isn't a headword.
+pub type Problem = unfamiliar(Char) | misplaced_mark(Char) | two_spaces | no_letters
 
 pub fn Headword.parse(decomposed: Str) -> Headword {
   // No mark is lost, so two texts only give the same Headword with the same marks and number.
@@ -55,6 +55,9 @@ pub fn Headword.parse(decomposed: Str) -> Headword {
 
   standard = with_standard_dots(decomposed)
   (spelling, number) = homograph.split(standard)
+
+  // A word starts as if after a hyphen, since the same holds there: a mark has no letter to go on,
+  // a b can't finish gb, and a space isn't the second in a row.
   var reading = Reading {}, previous = '-'
   spec var done: [Int] = []
   for char in spelling.chars {

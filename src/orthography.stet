@@ -60,7 +60,7 @@ pub spec fn names(problem: Problem, char: Int) -> Bool {
     :misplaced_mark(mark) => Int(mark) == char and is_mark(char)
     :unfamiliar(stranger) => Int(stranger) == char and not is_familiar(char)
     :two_spaces => char == ' '
-    :no_letters | :open_cell => false
+    :no_letters => false
   }
 }
 

@@ -3,7 +3,7 @@ import printf
 import unicode
 import ./dictionary { Entry, Place, Sense }
 import ./headword { Headword, Problem }
-import ./word_list { Line, SetAside, Sifted, Title }
+import ./word_list { Line, Reason, SetAside, Sifted, Title }
 
 pub fn list_text(titles: [Title], entries: [Entry], shows_sources: Bool) -> Text {
   // Only the first title line is printed, and it comes before every entry.
@@ -58,14 +58,14 @@ fn sources_text(places: [Place]) -> Text {
 
 pub fn set_aside_text(set_aside: [SetAside]) -> Text {
   claim result == set_aside.flat_map(
-    aside => "{tabbed_line_text(aside.line)} is set aside: {problem_text(aside.problem)}\n".bytes
+    aside => "{tabbed_line_text(aside.line)} is set aside: {reason_text(aside.reason)}\n".bytes
   )
 
   claim result.is_empty() == set_aside.is_empty()
 
   var text = ""
   for aside in set_aside {
-    text.add("{tabbed_line_text(aside.line)} is set aside: {problem_text(aside.problem)}\n")
+    text.add("{tabbed_line_text(aside.line)} is set aside: {reason_text(aside.reason)}\n")
   }
 
   text
@@ -139,15 +139,26 @@ fn place_text(place: Place) -> Text {
   "{printable(place.list_name)}:{place.line_number}"
 }
 
+fn reason_text(reason: Reason) -> Text {
+  match reason {
+    :bad_headword(problem) => problem_text(problem)
+    :bad_char(char) => unfamiliar_text(char)
+    :open_cell => "it's part of a quoted cell that isn't closed on its line"
+  }
+}
+
 fn problem_text(problem: Problem) -> Text {
   match problem {
-    :unfamiliar('\u{fffd}') => "it's damaged, or wasn't saved as UTF-8"
-    :unfamiliar(char) => "unfamiliar character {char_text(char)}"
+    :unfamiliar(char) => unfamiliar_text(char)
     :misplaced_mark(mark) => "misplaced or extra mark {char_text(mark)}"
     :two_spaces => "it has two spaces in a row"
     :no_letters => "it has no letters"
-    :open_cell => "it's part of a quoted cell that isn't closed on its line"
   }
+}
+
+fn unfamiliar_text(char: Char) -> Text {
+  if char == '\u{fffd}' { return "it's damaged, or wasn't saved as UTF-8" }
+  "unfamiliar character {char_text(char)}"
 }
 
 // The code point tells an editor which character it is, even if it's invisible or a lookalike.

@@ -4,7 +4,7 @@ import unicode/forms
 import ./cell
 import ./dictionary { Occurrence, Place }
 import ./free_text { FreeText }
-import ./headword { Headword, Problem }
+import ./headword { Headword }
 import ./orthography { has_problem, has_stranger, is_headword, word_chars }
 import ./padding
 
@@ -104,7 +104,13 @@ fn Line.read(
   Line { place, text: kept.utf8_lossy(), is_title, is_in_cell }
 }
 
-pub data SetAside { line: Line, problem: Problem }
+// Why an editor has to look at a line.
+pub type Reason =
+  | bad_headword(headword.Problem)
+  | bad_char(Char)  // A gloss or a title line can't have this character.
+  | open_cell
+
+pub data SetAside { line: Line, reason: Reason }
 
 // A title line that isn't set aside, and its text as it would be printed.
 pub data Title { line: Line, text: Text }
@@ -135,7 +141,7 @@ pub fn sift(lines: [Line], decomposed: [Text], format: Format) -> Sifted {
 
   // So does each line of a cell that has a line break, whatever else is right or wrong with it.
   claim every line in lines {
-    if line.is_in_cell { result.set_aside.has(SetAside { line, problem: :open_cell }) }
+    if line.is_in_cell { result.set_aside.has(SetAside { line, reason: :open_cell }) }
   }
 
   var sifted = Sifted {}
@@ -146,21 +152,21 @@ pub fn sift(lines: [Line], decomposed: [Text], format: Format) -> Sifted {
 
     proof orthography.stranger_spoils_word(headword_in(decomposed[index], format))
     {
-      if line.is_in_cell { fail Problem.open_cell }
+      if line.is_in_cell { fail Reason.open_cell }
       if line.is_title {
         sifted.titles.push(Title { line, text: parse_title(decomposed[index]) })
       } else {
         sifted.found.push(parse_line(decomposed[index], line.place, format))
       }
-    } catch problem {
-      sifted.set_aside.push(SetAside { line, problem })
+    } catch reason {
+      sifted.set_aside.push(SetAside { line, reason })
     }
   }
 
   sifted
 }
 
-fn parse_title(decomposed: Str) -> Text { FreeText.parse(decomposed.trim_end()).text }
+fn parse_title(decomposed: Str) -> Text { parse_free_text(decomposed.trim_end()).text }
 
 // A line is decomposed whole and only cut here, so a gloss can't get parted from its word.
 fn parse_line(decomposed: Str, place: Place, format: Format) -> Occurrence {
@@ -169,16 +175,28 @@ fn parse_line(decomposed: Str, place: Place, format: Format) -> Occurrence {
     result.place == place and is_read_from(result, decomposed, format)
   }
 
-  claim if fails problem { is_first_problem(problem, decomposed, format) }
+  claim if fails reason { is_first_fault(reason, decomposed, format) }
 
   if format is :plain {
-    return Occurrence { word: Headword.parse(decomposed), place }
+    return Occurrence { word: parse_headword(decomposed), place }
   }
 
   (before, after) = decomposed.cut('\t')
-  word = Headword.parse(before.trim())
+  word = parse_headword(before.trim())
   meaning = padding.trim_end(padding.trim_start(after else ""))
-  Occurrence { word, gloss: if meaning.is_empty() { none } else { FreeText.parse(meaning) }, place }
+  Occurrence {
+    word,
+    gloss: if meaning.is_empty() { none } else { parse_free_text(meaning) },
+    place,
+  }
+}
+
+fn parse_headword(decomposed: Str) -> Headword {
+  Headword.parse(decomposed) catch problem { fail Reason.bad_headword(problem) }
+}
+
+fn parse_free_text(decomposed: Str) -> FreeText {
+  FreeText.parse(decomposed) catch bad { fail Reason.bad_char(bad.char) }
 }
 
 spec fn headword_in(line: Str, format: Format) -> Str {
@@ -206,10 +224,17 @@ spec fn is_read_from(one: Occurrence, line: Str, format: Format) -> Bool {
 }
 
 // A fault in the headword comes before one in the gloss.
-spec fn is_first_problem(problem: Problem, line: Str, format: Format) -> Bool {
+spec fn is_first_fault(reason: Reason, line: Str, format: Format) -> Bool {
   chars = word_chars(headword_in(line, format))
-  if not is_headword(chars) { return has_problem(chars, problem) }
-  free_text.has_problem(gloss_in(line, format), problem)
+  if not is_headword(chars) {
+    return reason is :bad_headword(problem) and has_problem(chars, problem)
+  }
+
+  names_first_bad_char(reason, gloss_in(line, format))
+}
+
+spec fn names_first_bad_char(reason: Reason, chars: [Int]) -> Bool {
+  reason is :bad_char(char) and free_text.is_first_bad_char(char, chars)
 }
 
 spec fn is_kept(line: Line, decomposed: Str, format: Format) -> Bool {
@@ -282,11 +307,11 @@ spec fn are_set_aside(
   asides.size == indexes.size and every nth, at in indexes {
     asides[nth].line == lines[at]
       and if lines[at].is_in_cell {
-        asides[nth].problem is :open_cell
+        asides[nth].reason is :open_cell
       } else if lines[at].is_title {
-        free_text.has_problem(utf8_chars(decomposed[at].trim_end()), asides[nth].problem)
+        names_first_bad_char(asides[nth].reason, utf8_chars(decomposed[at].trim_end()))
       } else {
-        is_first_problem(asides[nth].problem, decomposed[at], format)
+        is_first_fault(asides[nth].reason, decomposed[at], format)
       }
   }
 }

@@ -34,7 +34,7 @@ test "a line that's set aside keeps its number and its text as typed, and the re
 
   expect sift(lines, ["cafe\u{301}", "ile\u{301}"], :plain) == Sifted {
     found: [Occurrence { word: word("ilé"), place: place(3) }],
-    set_aside: [SetAside { line: lines[0], problem: :unfamiliar('c') }],
+    set_aside: [SetAside { line: lines[0], reason: :bad_headword(:unfamiliar('c')) }],
   }
 }
 
@@ -80,17 +80,17 @@ test "no padding changes a gloss, or makes one" (start: [u8], inside: [u8], end:
 
 test "a headword and a title line keep their invisible spaces, and a line of them isn't blank" {
   char = each(spaces.char_list()[1..])
-  expect parse_line(each("{char}ba\tmeet", "ba{char}\tmeet"), place(1), :glossed) fails :unfamiliar(
-    named
-  ) and named == char
+  line = each("{char}ba\tmeet", "ba{char}\tmeet")
+  expect parse_line(line, place(1), :glossed) fails :bad_headword(:unfamiliar(named))
+    and named == char
   expect parse_title("{char}a{char}") == unicode.nfc("{char}a{char}")
   expect Line.read("{char}", place(1), each(Format.all)) is not none
 }
 
 test "a fault in the headword is reported before one in the gloss" {
-  expect parse_line("coco\t\x1b", place(1), :glossed) fails :unfamiliar('c')
-  expect parse_line(each("\tba", " \t\x1b"), place(1), :glossed) fails :no_letters
-  expect parse_line("ba\t\rmeet", place(1), :glossed) fails :unfamiliar('\r')
+  expect parse_line("coco\t\x1b", place(1), :glossed) fails :bad_headword(:unfamiliar('c'))
+  expect parse_line(each("\tba", " \t\x1b"), place(1), :glossed) fails :bad_headword(:no_letters)
+  expect parse_line("ba\t\rmeet", place(1), :glossed) fails :bad_char('\r')
 }
 
 test "the first line that isn't blank is the title line, and is kept whole" {
@@ -108,7 +108,7 @@ test parse_title {
 
 test "a title line can't have damage or a control character, even at its start" {
   char = each('\0', '\r', '\u{c}', '\u{85}', '\u{fffd}')
-  expect parse_title("{char}Headword") fails :unfamiliar(named) and named == char
+  expect parse_title("{char}Headword") fails :bad_char(named) and named == char
 }
 
 table Piece | text: Str {
@@ -147,5 +147,5 @@ test "a spreadsheet's row is listed whole, or all its lines are set aside" (
   kept = sifted.titles.map(title => title.line.place) + sifted.found.map(one => one.place)
   expect kept == whole.map(number => place(number))
   expect sifted.set_aside.map(aside => aside.line.place) == broken.map(number => place(number))
-  expect sifted.set_aside.all(aside => aside.problem is :open_cell)
+  expect sifted.set_aside.all(aside => aside.reason is :open_cell)
 }
