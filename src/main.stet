@@ -8,15 +8,16 @@ import ./explanation
 import ./free_text { FreeText }
 import ./headword { Headword }
 import ./report
+import ./sifting
 import ./tone_order { ToneOrder, low_mid_high }
 import ./word_list { Format, Line }
 
 // In every command, words, glosses and titles are only made from text that normalizing again left
 // alone.
-claim never uses Headword.parse except [word_list.sift]
-claim never uses FreeText.parse except [word_list.sift]
+claim never uses Headword.parse except [sifting.sift]
+claim never uses FreeText.parse except [sifting.sift]
 
-claim before word_list.sift(lines, decomposed, _) {
+claim before sifting.sift(lines, decomposed, _) {
   last decomposition.decompose(texts) returned checked
     and texts == lines.map(line => line.text)
     and checked == decomposed
@@ -137,7 +138,7 @@ fn sort(files: [cli.FileOrDash], options: SortOptions, order: ToneOrder) -> u8 {
       and titled == options.titles
       and last decompose(asked) returned decomposed
       and asked == read
-      and last word_list.sift(_, _, _) returned parts
+      and last sifting.sift(_, _, _) returned parts
       and parts.is_of(read, decomposed, read_as)
       and last dictionary.compile(_, _) returned listed
       and dictionary.is_dictionary(listed, parts.found, order)
@@ -158,7 +159,7 @@ fn sort(files: [cli.FileOrDash], options: SortOptions, order: ToneOrder) -> u8 {
 
   format: Format = if options.glosses { :glossed } else { :plain }
   lines = read_lists(files, format, options.titles)
-  sifted = word_list.sift(lines, decompose(lines), format)
+  sifted = sifting.sift(lines, decompose(lines), format)
   entries = dictionary.compile(sifted.found, order)
 
   proof dictionary.merged_lines_add_up(entries)
@@ -179,7 +180,7 @@ fn explain(word: [u8], other: [u8], order: ToneOrder) -> u8 {
   }
 
   claim if succeeds {
-    last word_list.sift(_, _, format) returned parts
+    last sifting.sift(_, _, format) returned parts
       and format is :plain
       and if parts.found is [first, second] {
         result == 0
@@ -194,7 +195,7 @@ fn explain(word: [u8], other: [u8], order: ToneOrder) -> u8 {
     Line { place: Place { list_name: "word", line_number: 2 }, text: other.trim().utf8_lossy() },
   ]
 
-  sifted = word_list.sift(lines, decompose(lines), :plain)
+  sifted = sifting.sift(lines, decompose(lines), :plain)
   [a, b] = sifted.found else {
     print_error(report.set_aside_text(sifted.set_aside))
     return needs_editor

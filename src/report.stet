@@ -3,7 +3,8 @@ import printf
 import unicode
 import ./dictionary { Entry, Place, Sense }
 import ./headword { Headword, Problem }
-import ./word_list { Line, Reason, SetAside, Sifted, Title }
+import ./sifting { Reason, SetAside, Sifted, Title }
+import ./word_list { Line }
 
 pub fn list_text(titles: [Title], entries: [Entry], shows_sources: Bool) -> Text {
   // Only the first title line is printed, and it comes before every entry.
