@@ -17,7 +17,7 @@ import ./word_list { Format, Line }
 claim never uses Headword.parse except [sifting.sift]
 claim never uses FreeText.parse except [sifting.sift]
 
-claim before sifting.sift(lines, decomposed, _) {
+claim before sifting.sift(lines, decomposed) {
   last decomposition.decompose(texts) returned checked
     and texts == lines.map(line => line.text)
     and checked == decomposed
@@ -49,9 +49,9 @@ const no_result: u8 = 3
 type Failure { exit_code: u8, message: Text }
 
 // Reads standard input if there are no files.
-fn read_lists(files: [cli.FileOrDash], format: Format, has_titles: Bool) -> List<Line> {
+fn read_lists(files: [cli.FileOrDash], format: Format) -> List<Line> {
   // Each file is read once, in order and under its own name, and all of its lines are kept.
-  claim before read_list(name, path, _, _) {
+  claim before read_list(name, path, _) {
     if files.get(read_list.calls.size) is some(file) {
       name == file.text() and path == file.path()
     } else {
@@ -59,7 +59,7 @@ fn read_lists(files: [cli.FileOrDash], format: Format, has_titles: Bool) -> List
     }
   }
 
-  claim before read_list(_, _, read_as, titled) { read_as == format and titled == has_titles }
+  claim before read_list(_, _, read_as) { read_as == format }
 
   claim if succeeds {
     read_list.calls.size == max(files.size, 1) and read_list never failed
@@ -69,16 +69,14 @@ fn read_lists(files: [cli.FileOrDash], format: Format, has_titles: Bool) -> List
     result == read_list.calls.flat_map(call => call.result else [])
   }
 
-  if files.is_empty() { return read_list("-", none, format, has_titles) }
+  if files.is_empty() { return read_list("-", none, format) }
   var lines = List<Line>()
-  for file in files {
-    lines.append(read_list(file.text(), file.path(), format, has_titles))
-  }
+  for file in files { lines.append(read_list(file.text(), file.path(), format)) }
 
   lines
 }
 
-fn read_list(name: Str, path: Path?, format: Format, has_titles: Bool) -> List<Line> {
+fn read_list(name: Str, path: Path?, format: Format) -> List<Line> {
   claim before io.reader_or_stdin(opened) { opened == path }
   claim before io.Reader.read_all(reader, _) {
     any io.reader_or_stdin(_) returned opened { identical(opened, reader) }
@@ -86,7 +84,7 @@ fn read_list(name: Str, path: Path?, format: Format, has_titles: Bool) -> List<L
 
   claim if succeeds {
     any io.Reader.read_all(_, _) returned contents {
-      word_list.are_lines_of(result, name, contents, format, has_titles)
+      word_list.are_lines_of(result, name, contents, format)
     }
   }
 
@@ -94,7 +92,7 @@ fn read_list(name: Str, path: Path?, format: Format, has_titles: Bool) -> List<L
     fail Failure { exit_code: bad_input, message: "{e}" }
   }
 
-  word_list.number_lines(name, contents, format, has_titles)
+  word_list.number_lines(name, contents, format)
 }
 
 fn decompose(lines: [Line]) -> List<Text> {
@@ -132,14 +130,14 @@ spec fn printed_errors() -> [u8] { Stderr.write.calls.flat_map(call => call.args
 fn sort(files: [cli.FileOrDash], options: SortOptions, order: ToneOrder) -> u8 {
   // What it prints is the dictionary of the lines that it read, and an account of all the others.
   claim if succeeds {
-    last read_lists(named, read_as, titled) returned read
+    last read_lists(named, read_as) returned read
       and identical(named, files)
-      and (read_as is :glossed) == options.glosses
-      and titled == options.titles
+      and read_as.has_glosses == options.glosses
+      and read_as.has_titles == options.titles
       and last decompose(asked) returned decomposed
       and asked == read
-      and last sifting.sift(_, _, _) returned parts
-      and parts.is_of(read, decomposed, read_as)
+      and last sifting.sift(_, _) returned parts
+      and parts.is_of(read, decomposed)
       and last dictionary.compile(_, _) returned listed
       and dictionary.is_dictionary(listed, parts.found, order)
       and io.printed() == report.list_text(parts.titles, listed, options.sources).bytes
@@ -157,9 +155,8 @@ fn sort(files: [cli.FileOrDash], options: SortOptions, order: ToneOrder) -> u8 {
   // There's never a list without an account of what it leaves out.
   claim before Stdout.write(_) { Stderr.write returned :done }
 
-  format: Format = if options.glosses { :glossed } else { :plain }
-  lines = read_lists(files, format, options.titles)
-  sifted = sifting.sift(lines, decompose(lines), format)
+  lines = read_lists(files, Format { has_glosses: options.glosses, has_titles: options.titles })
+  sifted = sifting.sift(lines, decompose(lines))
   entries = dictionary.compile(sifted.found, order)
 
   proof dictionary.merged_lines_add_up(entries)
@@ -176,12 +173,13 @@ fn explain(word: [u8], other: [u8], order: ToneOrder) -> u8 {
     asked is [first, second]
       and first.text == word.trim().utf8_lossy()
       and second.text == other.trim().utf8_lossy()
-      and not (first.is_title or second.is_title or first.is_in_cell or second.is_in_cell)
+      and first.kind is :plain
+      and second.kind is :plain
   }
 
   claim if succeeds {
-    last sifting.sift(_, _, format) returned parts
-      and format is :plain
+    last sifting.sift(given, _) returned parts
+      and given.all(line => line.kind is :plain)
       and if parts.found is [first, second] {
         result == 0
           and io.printed() == "{explanation.explain(first.word, second.word, order)}\n".bytes
@@ -190,12 +188,8 @@ fn explain(word: [u8], other: [u8], order: ToneOrder) -> u8 {
       }
   }
 
-  lines = [
-    Line { place: Place { list_name: "word", line_number: 1 }, text: word.trim().utf8_lossy() },
-    Line { place: Place { list_name: "word", line_number: 2 }, text: other.trim().utf8_lossy() },
-  ]
-
-  sifted = sifting.sift(lines, decompose(lines), :plain)
+  lines = [word_line(1, word), word_line(2, other)]
+  sifted = sifting.sift(lines, decompose(lines))
   [a, b] = sifted.found else {
     print_error(report.set_aside_text(sifted.set_aside))
     return needs_editor
@@ -203,6 +197,12 @@ fn explain(word: [u8], other: [u8], order: ToneOrder) -> u8 {
 
   print("{explanation.explain(a.word, b.word, order)}\n")
   0
+}
+
+// A report calls the two words word:1 and word:2.
+fn word_line(line_number: Int, word: [u8]) -> Line {
+  place = Place { list_name: "word", line_number }
+  Line { place, kind: :plain, text: word.trim().utf8_lossy() }
 }
 
 // An argument's text has private characters in place of any bytes that aren't UTF-8.

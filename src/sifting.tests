@@ -2,9 +2,12 @@ import unicode
 import ./samples { place, spaces, word }
 
 test "a line that's set aside keeps its number and its text as typed, and the rest go on" {
-  lines = [Line { place: place(1), text: "caf\u{e9}" }, Line { place: place(3), text: "il\u{e9}" }]
+  lines = [
+    Line { place: place(1), kind: :plain, text: "caf\u{e9}" },
+    Line { place: place(3), kind: :plain, text: "il\u{e9}" },
+  ]
 
-  expect sift(lines, ["cafe\u{301}", "ile\u{301}"], :plain) == Sifted {
+  expect sift(lines, ["cafe\u{301}", "ile\u{301}"]) == Sifted {
     found: [Occurrence { word: word("ilé"), place: place(3) }],
     set_aside: [SetAside { line: lines[0], reason: :bad_headword(:unfamiliar('c')) }],
   }
@@ -12,7 +15,7 @@ test "a line that's set aside keeps its number and its text as typed, and the re
 
 // Returns the gloss of a line whose headword is ba.
 fn gloss_of(line: Str) -> Text? {
-  one = parse_line(line, place(1), :glossed)
+  one = parse_glossed(line, place(1))
   if one.word != word("ba") { panic("the headword was misread") }
   one.gloss?.text
 }
@@ -46,15 +49,14 @@ test "no padding changes a gloss, or makes one" (start: [u8], inside: [u8], end:
 test "a headword and a title line keep their invisible spaces" {
   char = each(spaces.char_list()[1..])
   line = each("{char}ba\tmeet", "ba{char}\tmeet")
-  expect parse_line(line, place(1), :glossed) fails :bad_headword(:unfamiliar(named))
-    and named == char
+  expect parse_glossed(line, place(1)) fails :bad_headword(:unfamiliar(named)) and named == char
   expect parse_title("{char}a{char}") == unicode.nfc("{char}a{char}")
 }
 
 test "a fault in the headword is reported before one in the gloss" {
-  expect parse_line("coco\t\x1b", place(1), :glossed) fails :bad_headword(:unfamiliar('c'))
-  expect parse_line(each("\tba", " \t\x1b"), place(1), :glossed) fails :bad_headword(:no_letters)
-  expect parse_line("ba\t\rmeet", place(1), :glossed) fails :bad_char('\r')
+  expect parse_glossed("coco\t\x1b", place(1)) fails :bad_headword(:unfamiliar('c'))
+  expect parse_glossed(each("\tba", " \t\x1b"), place(1)) fails :bad_headword(:no_letters)
+  expect parse_glossed("ba\t\rmeet", place(1)) fails :bad_char('\r')
 }
 
 test parse_title {
@@ -99,8 +101,9 @@ test "a spreadsheet's row is listed whole, or all its lines are set aside" (
     }
   }
 
-  lines = word_list.number_lines("a", contents, :glossed, has_titles: each(false, true))
-  sifted = sift(lines, lines.map(line => line.text), :glossed)
+  format = word_list.Format { has_glosses: true, has_titles: each(false, true) }
+  lines = word_list.number_lines("a", contents, format)
+  sifted = sift(lines, lines.map(line => line.text))
   kept = sifted.titles.map(title => title.line.place) + sifted.found.map(one => one.place)
   expect kept == whole.map(number => place(number))
   expect sifted.set_aside.map(aside => aside.line.place) == broken.map(number => place(number))

@@ -1,53 +1,60 @@
-// Cuts a contributor's list into numbered lines.
+// Cuts a contributor's list into numbered lines, and decides what kind of line each one is.
 import ./cell
 import ./dictionary { Place }
 
-// Whether a tab in a line ends its headword and begins a gloss.
-pub type Format = plain | glossed
+// What a list holds besides its headwords.
+pub data Format { has_glosses: Bool, has_titles: Bool }
 
-pub data Line {
-  place: Place,
-  text: Text,
-  is_title: Bool = false,
-  // It's part of a quoted cell that has a line break, or is never closed.
-  is_in_cell: Bool = false,
-}
+pub data Line { place: Place, kind: Kind, text: Text }
+
+// The first two kinds are entries.
+pub type Kind =
+  | plain    // a headword alone
+  | glossed  // a headword, which a tab and a gloss may follow
+  | title    // a list's column titles
+  | in_cell  // part of a quoted cell that has a line break, or is never closed
 
 // Returns the lines of a list that aren't blank.
-pub fn number_lines(
-  list_name: Str,
-  contents: [u8],
-  format: Format,
-  has_titles: Bool,
-) -> List<Line> {
-  claim are_lines_of(result, list_name, contents, format, has_titles)
+pub fn number_lines(list_name: Str, contents: [u8], format: Format) -> List<Line> {
+  claim are_lines_of(result, list_name, contents, format)
 
   rows = (contents.strip_prefix("\u{feff}") else contents).lines()
   var lines = List<Line>(), is_cell_open = false
   for index, row in rows {
-    invariant are_numbered(lines, list_name, rows_of(contents), format, has_titles, index)
-    invariant is_cell_open == (format is :glossed and cell.is_open_before(rows_of(contents), index))
+    invariant are_numbered(lines, list_name, rows_of(contents), format, index)
+    invariant is_cell_open == (format.has_glosses and cell.is_open_before(rows_of(contents), index))
 
     was_cell_open = is_cell_open
-    is_cell_open = format is :glossed and cell.is_open_after(row, was_cell_open)
+    is_cell_open = format.has_glosses and cell.is_open_after(row, was_cell_open)
 
     place = Place { list_name, line_number: index + 1 }
-    is_title = has_titles and lines.is_empty()
     is_in_cell = was_cell_open or is_cell_open
-    if Line.read(row, place, format, is_title, is_in_cell) is some(line) { lines.push(line) }
+    kind = format.kind_of_line(is_first: lines.is_empty(), is_in_cell)
+    if Line.read(row, place, kind) is some(line) { lines.push(line) }
   }
 
   lines
 }
 
-pub spec fn are_lines_of(
-  lines: [Line],
-  list_name: Str,
-  contents: [u8],
-  format: Format,
-  has_titles: Bool,
-) -> Bool {
-  are_numbered(lines, list_name, rows_of(contents), format, has_titles, rows_of(contents).size)
+fn Format.kind_of_line(self, is_first: Bool, is_in_cell: Bool) -> Kind {
+  if is_in_cell { return :in_cell }
+  if @has_titles and is_first { return :title }
+  if @has_glosses { :glossed } else { :plain }
+}
+
+// Returns none for a blank line. Bytes that aren't UTF-8 become U+FFFD, which is unfamiliar, so
+// their line is set aside like any other.
+fn Line.read(bytes: [u8], take place: Place, kind: Kind) -> Line? {
+  trimmed = bytes.trim()
+  if trimmed.is_empty() { return none }
+
+  // A line with columns is kept whole, since a tab at its start means that the first is empty.
+  kept = if kind is :plain { trimmed } else { bytes }
+  Line { place, kind, text: kept.utf8_lossy() }
+}
+
+pub spec fn are_lines_of(lines: [Line], list_name: Str, contents: [u8], format: Format) -> Bool {
+  are_numbered(lines, list_name, rows_of(contents), format, rows_of(contents).size)
 }
 
 // The rows that a text editor shows, blank or not.
@@ -61,7 +68,6 @@ spec fn are_numbered(
   list_name: Str,
   rows: [List<u8>],
   format: Format,
-  has_titles: Bool,
   count: Int,
 ) -> Bool {
   require count <= rows.size
@@ -70,30 +76,22 @@ spec fn are_numbered(
   lines.size == indexes.size and every nth, at in indexes {
     lines[nth].place.list_name == list_name
       and lines[nth].place.line_number == at + 1
-      and lines[nth].is_title == (has_titles and nth == 0)
-      and lines[nth].is_in_cell == (format is :glossed and cell.covers(rows, at))
-      and if format is :glossed or lines[nth].is_title {
-        lines[nth].text == rows[at].utf8_lossy()
-      } else {
+      and is_right_kind(lines[nth].kind, format, nth, cell.covers(rows, at))
+      and if lines[nth].kind is :plain {
         lines[nth].text == rows[at].trim().utf8_lossy()
+      } else {
+        lines[nth].text == rows[at].utf8_lossy()
       }
   }
 }
 
-// Returns none for a blank line. Bytes that aren't UTF-8 become U+FFFD, which is unfamiliar, so
-// their line is set aside like any other.
-fn Line.read(
-  bytes: [u8],
-  take place: Place,
-  format: Format,
-  is_title: Bool = false,
-  is_in_cell: Bool = false,
-) -> Line? {
-  trimmed = bytes.trim()
-  if trimmed.is_empty() { return none }
-
-  // A glossed line is kept whole, since a tab at its start means that it has no headword.
-  // So is a title line, whose first column may have no title.
-  kept = if format is :glossed or is_title { bytes } else { trimmed }
-  Line { place, text: kept.utf8_lossy(), is_title, is_in_cell }
+// `nth` counts the lines that aren't blank, from 0.
+spec fn is_right_kind(kind: Kind, format: Format, nth: Int, is_in_cell: Bool) -> Bool {
+  is_title = format.has_titles and nth == 0
+  match kind {
+    :plain => not format.has_glosses and not is_title
+    :glossed => format.has_glosses and not is_in_cell and not is_title
+    :title => is_title and not (format.has_glosses and is_in_cell)
+    :in_cell => format.has_glosses and is_in_cell
+  }
 }

@@ -1,7 +1,7 @@
 import ./samples { place, spaces }
 
 fn numbered(contents: Str) -> List<Text> {
-  number_lines("a", contents, :plain, has_titles: false)
+  number_lines("a", contents, Format { has_glosses: false, has_titles: false })
     .map(line => "{line.place.list_name}:{line.place.line_number} {line.text}")
 }
 
@@ -15,20 +15,21 @@ test numbered {
 }
 
 test "a blank line holds no headword" {
-  expect Line.read(each("", " \t"), place(1), each(Format.all)) is none
+  expect Line.read(each("", " \t"), place(1), each(Kind.all)) is none
 }
 
 test "a line of invisible spaces isn't blank" {
   char = each(spaces.char_list()[1..])
-  expect Line.read("{char}", place(1), each(Format.all)) is not none
+  expect Line.read("{char}", place(1), each(Kind.all)) is not none
 }
 
 test "only the spaces around a headword are dropped" {
-  expect Line.read("\ta  b ", place(1), :plain) == Line { place: place(1), text: "a  b" }
+  expect Line.read("\ta  b ", place(1), :plain)
+    == Line { place: place(1), kind: :plain, text: "a  b" }
 }
 
 test "bytes that aren't UTF-8 leave a sign" {
-  expect Line.read(concat(["il", [0xe9]]), place(1), each(Format.all))?.text == "il\u{fffd}"
+  expect Line.read(concat(["il", [0xe9]]), place(1), each(Kind.all))?.text == "il\u{fffd}"
 }
 
 test "a glossed line is kept whole" {
@@ -36,8 +37,15 @@ test "a glossed line is kept whole" {
 }
 
 test "the first line that isn't blank is the title line, and is kept whole" {
-  expect number_lines("a", "\u{feff}\t\r\n\tba \nbe", each(Format.all), has_titles: true) == [
-    Line { place: place(2), text: "\tba ", is_title: true },
-    Line { place: place(3), text: "be" },
+  (has_glosses, entry_kind) = each((false, Kind.plain), (true, Kind.glossed))
+  format = Format { has_glosses, has_titles: true }
+  expect number_lines("a", "\u{feff}\t\r\n\tba \nbe", format) == [
+    Line { place: place(2), kind: :title, text: "\tba " },
+    Line { place: place(3), kind: entry_kind, text: "be" },
   ]
+}
+
+test "a title line that opens a cell is part of it, and no later line takes its place" {
+  lines = number_lines("a", "\"ba\nbe\"\nbi", Format { has_glosses: true, has_titles: true })
+  expect lines.map(line => line.kind) == [:in_cell, :in_cell, :glossed]
 }
