@@ -106,7 +106,8 @@ fn decompose(lines: [Line]) -> List<Text> {
     message = match fault {
       :raised(reason) => "Python failed: {reason}"
       :wrong_count => "Python didn't return one word for each that it was given"
-      :unstable(index) => "{report.line_text(lines[index])} changed when it was normalized again"
+      :unstable(index) =>
+        "{report.line_text_without_tabs(lines[index])} changed when it was normalized again"
     }
 
     fail Failure { exit_code: no_result, message }
@@ -144,12 +145,17 @@ fn sort(files: [cli.FileOrDash], options: SortOptions, order: ToneOrder) -> u8 {
       and printed_errors()
         == report.set_aside_text(parts.set_aside).bytes
           + report.left_out_text(parts.titles).bytes
-          + report.counts(read, parts.titles, listed, parts.set_aside)
+          + report.counts_text_spec(read, parts.titles, listed, parts.set_aside)
       and result
-        == if parts.set_aside.is_empty() and report.are_alike(parts.titles) { 0 } else { 1 }
+        == if parts.set_aside.is_empty() and report.all_match_top_title(parts.titles) {
+          0
+        } else {
+          1
+        }
       // A script sees success just when there's nothing for an editor to read but the counts.
       and (result == 0)
-        == (printed_errors() == report.counts(read, parts.titles, listed, parts.set_aside))
+        == (printed_errors()
+          == report.counts_text_spec(read, parts.titles, listed, parts.set_aside))
   }
 
   // There's never a list without an account of what it leaves out.

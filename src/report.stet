@@ -59,14 +59,14 @@ fn sources_text(places: [Place]) -> Text {
 
 pub fn set_aside_text(set_aside: [SetAside]) -> Text {
   claim result == set_aside.flat_map(
-    aside => "{tabbed_line_text(aside.line)} is set aside: {reason_text(aside.reason)}\n".bytes
+    aside => "{line_text(aside.line)} is set aside: {reason_text(aside.reason)}\n".bytes
   )
 
   claim result.is_empty() == set_aside.is_empty()
 
   var text = ""
   for aside in set_aside {
-    text.add("{tabbed_line_text(aside.line)} is set aside: {reason_text(aside.reason)}\n")
+    text.add("{line_text(aside.line)} is set aside: {reason_text(aside.reason)}\n")
   }
 
   text
@@ -77,7 +77,7 @@ pub fn left_out_text(titles: [Title]) -> Text {
   claim result == titles
     .filter(title => title.text != titles[0].text)
     .flat_map(title => left_out_line(title).bytes)
-  claim result.is_empty() == are_alike(titles)
+  claim result.is_empty() == all_match_top_title(titles)
 
   var text = ""
   for title in titles {
@@ -88,15 +88,14 @@ pub fn left_out_text(titles: [Title]) -> Text {
 }
 
 // True if each title line prints the same as the one at the top, so that none is left out.
-pub spec fn are_alike(titles: [Title]) -> Bool {
+pub spec fn all_match_top_title(titles: [Title]) -> Bool {
   every title in titles { title.text == titles[0].text }
 }
 
 fn left_out_line(title: Title) -> Text {
-  claim result.starts_with(tabbed_line_text(title.line))
+  claim result.starts_with(line_text(title.line))
 
-  tabbed_line_text(title.line)
-    + " is left out: it's a title line, and differs from the one at the top\n"
+  line_text(title.line) + " is left out: it's a title line, and differs from the one at the top\n"
 }
 
 pub fn counts_text(sifted: Sifted, entries: [Entry]) -> Text {
@@ -108,7 +107,7 @@ pub fn counts_text(sifted: Sifted, entries: [Entry]) -> Text {
 
 // Each sense is a line of the list. A line was merged if it's a source of one, and not the first.
 // A title line only counts if it's set aside.
-pub spec fn counts(
+pub spec fn counts_text_spec(
   lines: [Line],
   titles: [Title],
   entries: [Entry],
@@ -121,24 +120,52 @@ pub spec fn counts(
 }
 
 // Quotes a line with its tabs as tabs, so that a spreadsheet's row doesn't look damaged.
-fn tabbed_line_text(line: Line) -> Text {
-  claim result == "{place_text(line.place)}: \"{printable_cells(line.text)}\""
+fn line_text(line: Line) -> Text {
+  claim result == "{place_text(line.place)}: \"{printable(line.text)}\""
 
-  "{place_text(line.place)}: \"{printable_cells(line.text)}\""
+  "{place_text(line.place)}: \"{printable(line.text)}\""
 }
 
 // Quotes a line for the message that stops a run, which can't hold a tab.
-pub fn line_text(line: Line) -> Text {
+pub fn line_text_without_tabs(line: Line) -> Text {
   claim result == "{place_text(line.place)}: \"{printf.replace_control_chars(line.text)}\""
 
-  "{place_text(line.place)}: \"{printable(line.text)}\""
+  "{place_text(line.place)}: \"{printable_without_tabs(line.text)}\""
 }
 
 fn place_text(place: Place) -> Text {
   claim result == "{printf.replace_control_chars(place.list_name)}:{place.line_number}"
 
-  "{printable(place.list_name)}:{place.line_number}"
+  "{printable_without_tabs(place.list_name)}:{place.line_number}"
 }
+
+// Contributors' text mustn't be able to control a terminal, or add a line.
+fn printable(row: Str) -> Text {
+  claim result.chars.remaining() == printable_spec(row)
+
+  var text = ""
+  for char in row.chars {
+    invariant text.chars.remaining() + printable_spec(_rest) == printable_spec(row)
+
+    text.push_char(if char.is_unsafe_to_print() and char != '\t' { '\u{fffd}' } else { char })
+  }
+
+  text
+}
+
+spec fn printable_spec(row: Str) -> [Char] {
+  row.chars.remaining()
+    .map(char => if char == '\t' or not char.is_unsafe_to_print() { char } else { '\u{fffd}' })
+}
+
+test printable {
+  ""                         => ""
+  "\ta\t\tb\t"               => "\ta\t\tb\t"
+  "\r\t\n\x1b\u{85}\u{202e}" => "\u{fffd}\t\u{fffd}\u{fffd}\u{fffd}\u{fffd}"
+}
+
+// This replaces tabs as well, so that a file's name can't add a source.
+fn printable_without_tabs(text: Str) -> Text { printf.replace_control_chars(text) }
 
 fn reason_text(reason: Reason) -> Text {
   match reason {
@@ -168,33 +195,6 @@ fn char_text(char: Char) -> Text {
   if not unicode.is_printable(char) { return code }
   carrier = if unicode.category(char) == :nonspacing_mark { "◌" } else { "" }
   "{carrier}{char} ({code})"
-}
-
-// Contributors' text and file names mustn't be able to control a terminal, or add a line.
-fn printable(text: Str) -> Text { printf.replace_control_chars(text) }
-
-fn printable_cells(row: Str) -> Text {
-  claim result.chars.remaining() == shown_chars(row)
-
-  var text = ""
-  for char in row.chars {
-    invariant text.chars.remaining() + shown_chars(_rest) == shown_chars(row)
-
-    text.push_char(if char.is_unsafe_to_print() and char != '\t' { '\u{fffd}' } else { char })
-  }
-
-  text
-}
-
-spec fn shown_chars(row: Str) -> [Char] {
-  row.chars.remaining()
-    .map(char => if char == '\t' or not char.is_unsafe_to_print() { char } else { '\u{fffd}' })
-}
-
-test printable_cells {
-  ""                         => ""
-  "\ta\t\tb\t"               => "\ta\t\tb\t"
-  "\r\t\n\x1b\u{85}\u{202e}" => "\u{fffd}\t\u{fffd}\u{fffd}\u{fffd}\u{fffd}"
 }
 
 test problem_text {
