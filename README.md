@@ -154,7 +154,8 @@ Python first decomposes each line into letters and marks. The proofs take its an
 text, so they hold of what was typed only if that answer is right, which is tested and not proved.
 
 ### Proved
-The compiler proves these for any input, whenever a command runs to its end (exit code 0 or 1).
+The compiler proves these for any input, whenever a command runs to its end (exit code 0 or 1). In
+src/main.stet, the claims on `sort` name the promises that they back.
 - **Reading.** `sort` reads each file that's named, and every line that isn't blank, with its number.
   With `--titles` the first in each file is a title line, and no other line ever is.
 - **Quoted cells.** With `--glosses`, the lines of a cell that's opened as above, and no others, are set

@@ -128,31 +128,67 @@ fn print_error(text: Str) {
 
 spec fn printed_errors() -> [u8] { Stderr.write.calls.flat_map(call => call.args.bytes) }
 
+// Each claim takes up the results of the steps before it. Its comment begins with the promises in
+// README.md that it backs.
 fn sort(files: [cli.FileOrDash], options: SortOptions, order: ToneOrder) -> u8 {
-  // What it prints is the dictionary of the lines that it read, and an account of all the others.
+  // Reading: it reads the files that were named, in the format that the options give.
   claim if succeeds {
-    last read_lists(named, read_as) returned read
+    last read_lists(named, format) returned _
       and identical(named, files)
-      and read_as.has_glosses == options.glosses
-      and read_as.has_titles == options.titles
+      and format.has_glosses == options.glosses
+      and format.has_titles == options.titles
+  }
+
+  // Quoted cells, Setting aside, Letters and tones, Glosses and Title lines: each line that it read
+  // becomes the entry or the title that it spells, or is set aside for its true reason.
+  claim if succeeds {
+    last read_lists(_, _) returned read
       and last decompose(asked) returned decomposed
       and asked == read
       and last sifting.sift(_, _) returned parts
       and parts.is_of(read, decomposed)
+  }
+
+  // Merging, Glosses and Order: what it lists is the dictionary of those entries.
+  claim if succeeds {
+    last sifting.sift(_, _) returned parts
       and last dictionary.compile(_, _) returned listed
       and dictionary.is_dictionary(listed, parts.found, order)
+  }
+
+  // Printing and Title lines: standard output has that list under the first title, and no more.
+  claim if succeeds {
+    last sifting.sift(_, _) returned parts
+      and last dictionary.compile(_, _) returned listed
       and io.printed() == report.list_text(parts.titles, listed, options.sources).bytes
+  }
+
+  // Printing and Title lines: standard error has each line that isn't listed, and the true counts.
+  claim if succeeds {
+    last read_lists(_, _) returned read
+      and last sifting.sift(_, _) returned parts
+      and last dictionary.compile(_, _) returned listed
       and printed_errors()
         == report.set_aside_text(parts.set_aside).bytes
           + report.left_out_text(parts.titles).bytes
           + report.counts_text_spec(read, parts.titles, listed, parts.set_aside)
-      and result
-        == if parts.set_aside.is_empty() and report.all_match_top_title(parts.titles) {
-          0
-        } else {
-          1
-        }
-      // A script sees success just when there's nothing for an editor to read but the counts.
+  }
+
+  // Exit code: it's 0 if no line was set aside or left out, and 1 otherwise.
+  claim if succeeds {
+    last sifting.sift(_, _) returned parts
+      and if parts.set_aside.is_empty() and report.all_match_top_title(parts.titles) {
+        result == 0
+      } else {
+        result == 1
+      }
+  }
+
+  // Exit code: a script sees success just when an editor has nothing to read but the counts.
+  claim if succeeds {
+    last read_lists(_, _) returned read
+      and last sifting.sift(_, _) returned parts
+      and last dictionary.compile(_, _) returned listed
       and (result == 0)
         == (printed_errors()
           == report.counts_text_spec(read, parts.titles, listed, parts.set_aside))
