@@ -9,12 +9,15 @@ const ade = "gbogbo\n\u{1ecd}k\u{1ecd}\u{301}\nil\u{e9}\n"
 const bisi =
   "\u{feff}ile\u{301}\r\n\r\no\u{323}ko\u{301}\u{323}\r\no\u{323}ko\u{300}\u{323}\r\ngu\u{300}n"
 
-fn with_tool(scene: fn()) {
-  scenarios.run(main, autostart: false, files: [("ade", ade), ("bisi", bisi)], scene)
+// Each file's name and contents.
+type Files = List<(Str, [u8])>
+
+fn with_tool(files: [(Str, [u8])] = [], scene: fn()) {
+  scenarios.run(main, autostart: false, files: files, scene)
 }
 
 test "lists from different keyboards become one, whichever comes first" with scenarios {
-  with_tool(() => {
+  with_tool([("ade", ade), ("bisi", bisi)], () => {
     expect run_command(each("sort ade bisi", "sort bisi ade")) == CommandResult {
       stdout: "gùn\ngbogbo\nilé\nọkọ̀\nọkọ́\n",
       stderr: "7 read: 5 listed, 2 merged, 0 set aside\n",
@@ -23,7 +26,7 @@ test "lists from different keyboards become one, whichever comes first" with sce
 }
 
 test "--sources says where each word came from" with scenarios {
-  with_tool(() => {
+  with_tool([("ade", ade)], () => {
     expect run_command("sort --sources ade -", input: "\nile\u{301}").stdout
       == "gbogbo\tade:1\nilé\tade:3\t-:2\nọkọ́\tade:2\n"
   })
@@ -65,7 +68,7 @@ test "an empty list sorts to an empty list" with scenarios {
 }
 
 test "there's no list if any file can't be read" with scenarios {
-  with_tool(() => {
+  with_tool([("ade", ade)], () => {
     expect run_command("sort ade x")
       == CommandResult { exit_code: 2, stderr: "headwords: \"x\": no such file or folder\n" }
   })
@@ -99,7 +102,7 @@ test "neither command has a result if Python fails, on either pass" with scenari
 }
 
 test "a file's name can't add a line or a source" with scenarios {
-  scenarios.run(main, autostart: false, files: [("a\tb\nd", "ba\nx")], () => {
+  with_tool([("a\tb\nd", "ba\nx")], () => {
     expect run_command("sort --sources 'a\tb\nd'") == CommandResult {
       exit_code: 1,
       stdout: "ba\ta\u{fffd}b\u{fffd}d:1\n",
@@ -110,7 +113,7 @@ test "a file's name can't add a line or a source" with scenarios {
 }
 
 test "a reader that goes away ends the tool with 141" with scenarios {
-  with_tool(() => {
+  with_tool([("ade", ade)], () => {
     process = start_command("sort ade")
     process.close_output()
     expect process.wait_for_exit(1m) == 141
@@ -192,12 +195,12 @@ test "explain compares homograph numbers" with scenarios {
 }
 
 test "--glosses gives each gloss a line, with the places that were merged into it" with scenarios {
-  files: List<(Str, [u8])> = [
+  files: Files = [
     ("ade.txt", "ilé\nọkọ̀\tvehicle\nọkọ́\thoe\ngbogbo\nilé\thouse\n"),
     ("bisi.txt", "ọkọ̀\tboat\r\nilé\thome\r\nọkọ̀ \t vehicle \r\n\r\ngbogbo\t\t\r\nilé\r\n"),
   ]
 
-  scenarios.run(main, autostart: false, files: files, () => {
+  with_tool(files, () => {
     expect run_command("sort --glosses --sources ade.txt bisi.txt") == CommandResult {
       stdout: """
         gbogbo\tade.txt:4\tbisi.txt:5
@@ -289,12 +292,12 @@ test "explain takes no glosses" with scenarios {
 }
 
 test "--titles keeps the first title line at the top, and counts none" with scenarios {
-  files: List<(Str, [u8])> = [
+  files: Files = [
     ("ade.txt", "Headword\tMeaning\nọkọ̀\tvehicle\nilé\thouse\n"),
     ("bisi.txt", "Headword\tMeaning\nẹja\tfish\nilé\thouse\n"),
   ]
 
-  scenarios.run(main, autostart: false, files: files, () => {
+  with_tool(files, () => {
     expect run_command("sort --glosses --titles ade.txt bisi.txt") == CommandResult {
       stdout: "Headword\tMeaning\nẹja\tfish\nilé\thouse\nọkọ̀\tvehicle\n",
       stderr: "4 read: 3 listed, 1 merged, 0 set aside\n",
@@ -310,13 +313,13 @@ test "--titles keeps the first title line at the top, and counts none" with scen
 test "a title line is precomposed and has no sources, and a blank list has none" with scenarios {
   precomposed = "\u{1ecc}\u{300}r\u{1ecd}\u{300}\t\u{cc}tum\u{1ecd}\u{300}"
   separate = "O\u{323}\u{300}ro\u{323}\u{300}\tI\u{300}tumo\u{323}\u{300}"
-  files: List<(Str, [u8])> = [
+  files: Files = [
     ("empty.txt", "\n \n"),
     ("ade.txt", "\u{feff}\r\n{separate}\t\r\nomi\twater\r\n"),
     ("bisi.txt", "{precomposed}\nomi\twater\najá\tdog\n"),
   ]
 
-  scenarios.run(main, autostart: false, files: files, () => {
+  with_tool(files, () => {
     expect run_command("sort --glosses --titles --sources empty.txt ade.txt bisi.txt")
       == CommandResult {
         stdout: "{precomposed}\najá\tdog\tbisi.txt:3\nomi\twater\tade.txt:3\tbisi.txt:2\n",
@@ -348,9 +351,9 @@ test "a title line keeps a tab at its start, and needs no entry after it" with s
 test "a damaged title line is set aside, whether it's read first or later" with scenarios {
   damage = each(concat(["\u{fffd}"]), concat([[0xe9]]))
   damaged = concat(["Entr", damage, "e\tSens\nomi\teau\n"])
-  files: List<(Str, [u8])> = [("ade.txt", damaged), ("bisi.txt", "Entrée\tSens\nilé\tmaison\n")]
+  files: Files = [("ade.txt", damaged), ("bisi.txt", "Entrée\tSens\nilé\tmaison\n")]
   names = each("ade.txt bisi.txt", "bisi.txt ade.txt")
-  scenarios.run(main, autostart: false, files: files, () => {
+  with_tool(files, () => {
     expect run_command("sort --glosses --titles {names}") == CommandResult {
       exit_code: 1,
       stdout: "Entrée\tSens\nilé\tmaison\nomi\teau\n",
@@ -401,19 +404,26 @@ test "explain takes no titles" with scenarios {
   with_tool(() => { expect run_command("explain --titles ba be").exit_code == 2 })
 }
 
-test "the first word of a list that has no titles doesn't silently disappear" with scenarios {
-  files: List<(Str, [u8])> = [("ade.txt", "Headword\tMeaning\nilé\thouse\n")]
-  scenarios.run(main, autostart: false, files: files, () => {
-    expect run_command("sort --glosses --titles ade.txt -", input: "\nẹja\tfish\nomi\twater\n")
-      == CommandResult {
-        exit_code: 1,
-        stdout: "Headword\tMeaning\nilé\thouse\nomi\twater\n",
-        stderr: """
-          -:2: "ẹja\tfish" is left out: it's a title line, and differs from the one at the top
-          2 read: 2 listed, 0 merged, 0 set aside
+test "a list with no titles has its first entry reported, with exit code 1" with scenarios {
+  files: Files = [
+    ("ade.txt", "Headword\tMeaning\nilé\thouse\n"),
+    ("bisi.txt", "ọkọ\thusband\nẹja\tfish\n"),
+  ]
 
-          """,
-      }
+  input = "\nẹja\tfish\nomi\twater\n"
+  (untitled, left_out, entries) = each(
+    ("bisi.txt", "bisi.txt:1: \"ọkọ\thusband\"", "ẹja\tfish\nilé\thouse\n"),
+    ("-", "-:2: \"ẹja\tfish\"", "ilé\thouse\nomi\twater\n"),
+  )
+
+  with_tool(files, () => {
+    result = run_command("sort --glosses --titles ade.txt {untitled}", input: input)
+    expect result == CommandResult {
+      exit_code: 1,
+      stdout: "Headword\tMeaning\n{entries}",
+      stderr: "{left_out} is left out: it's a title line, and differs from the one at the top\n"
+        + "2 read: 2 listed, 0 merged, 0 set aside\n",
+    }
   })
 }
 
@@ -434,32 +444,13 @@ test "a list sorted again with --titles comes back unchanged" with scenarios {
   })
 }
 
-test "a title line that's left out gives exit code 1, and changes nothing else" with scenarios {
-  files: List<(Str, [u8])> = [
-    ("ade.txt", "Headword\tMeaning\nilé\thouse\n"),
-    ("bisi.txt", "ọkọ\thusband\nẹja\tfish\n"),
-  ]
-
-  scenarios.run(main, autostart: false, files: files, () => {
-    expect run_command("sort --glosses --titles ade.txt bisi.txt") == CommandResult {
-      exit_code: 1,
-      stdout: "Headword\tMeaning\nẹja\tfish\nilé\thouse\n",
-      stderr: """
-        bisi.txt:1: "ọkọ\thusband" is left out: it's a title line, and differs from the one at the top
-        2 read: 2 listed, 0 merged, 0 set aside
-
-        """,
-    }
-  })
-}
-
 test "a Unicode line separator sets a gloss or a title line aside" with scenarios {
-  files: List<(Str, [u8])> = [
+  files: Files = [
     ("ade.txt", "Headword\tMeaning\u{2029}oko\tfarm\u{2029}"),
     ("bisi.txt", "Headword\tMeaning\nilé\thouse\u{2028}omi\twater\nẹja\tfish\n"),
   ]
 
-  scenarios.run(main, autostart: false, files: files, () => {
+  with_tool(files, () => {
     expect run_command("sort --glosses --titles ade.txt bisi.txt") == CommandResult {
       exit_code: 1,
       stdout: "Headword\tMeaning\nẹja\tfish\n",
@@ -545,12 +536,12 @@ test "each line of a cell with a line break is set aside, and other quotes are t
 }
 
 test "a title line can open a cell, and a cell ends with its list" with scenarios {
-  files: List<(Str, [u8])> = [
+  files: Files = [
     ("ade.txt", "Headword\t\"Meaning\nin English\"\nẹja\tfish\nomi\t\u{a0}\"water\noko\tfarm\n"),
     ("bisi.txt", "Headword\tMeaning\nilé\thouse\n"),
   ]
 
-  scenarios.run(main, autostart: false, files: files, () => {
+  with_tool(files, () => {
     expect run_command("sort --glosses --titles ade.txt bisi.txt") == CommandResult {
       exit_code: 1,
       stdout: "Headword\tMeaning\nẹja\tfish\nilé\thouse\n",
