@@ -16,19 +16,14 @@ fn with_tool(files: [(Str, [u8])] = [], scene: fn()) {
   scenarios.run(main, autostart: false, files: files, scene)
 }
 
+// ---- Merging and ordering headwords ----
+
 test "lists from different keyboards become one, whichever comes first" with scenarios {
   with_tool([("ade", ade), ("bisi", bisi)], () => {
     expect run_command(each("sort ade bisi", "sort bisi ade")) == CommandResult {
       stdout: "gùn\ngbogbo\nilé\nọkọ̀\nọkọ́\n",
       stderr: "7 read: 5 listed, 2 merged, 0 set aside\n",
     }
-  })
-}
-
-test "--sources says where each word came from" with scenarios {
-  with_tool([("ade", ade)], () => {
-    expect run_command("sort --sources ade -", input: "\nile\u{301}").stdout
-      == "gbogbo\tade:1\nilé\tade:3\t-:2\nọkọ́\tade:2\n"
   })
 }
 
@@ -41,6 +36,43 @@ test "editors choose the order of the tones" with scenarios {
     expect refused.exit_code == 2 and refused.stderr.contains("low, mid and high once each")
   })
 }
+
+test "homographs are in order of their numbers, and merge in either kind of digit" with scenarios {
+  with_tool(() => {
+    expect run_command("sort", input: "ọkọ10\nỌkọ\nọkọ²\nọkọ\nọkọ̀3\nọkọ2\nọkọ́1\nọkọ1\nọkọ ilé\n")
+      == CommandResult {
+        stdout: "ọkọ̀³\nọkọ\nọkọ¹\nọkọ²\nọkọ¹⁰\nỌkọ\nọkọ́¹\nọkọ ilé\n",
+        stderr: "9 read: 8 listed, 1 merged, 0 set aside\n",
+      }
+  })
+}
+
+test "an empty list sorts to an empty list" with scenarios {
+  with_tool(() => {
+    expect run_command("sort")
+      == CommandResult { stderr: "0 read: 0 listed, 0 merged, 0 set aside\n" }
+  })
+}
+
+test "--sources says where each word came from" with scenarios {
+  with_tool([("ade", ade)], () => {
+    expect run_command("sort --sources ade -", input: "\nile\u{301}").stdout
+      == "gbogbo\tade:1\nilé\tade:3\t-:2\nọkọ́\tade:2\n"
+  })
+}
+
+test "a file's name can't add a line or a source" with scenarios {
+  with_tool([("a\tb\nd", "ba\nx")], () => {
+    expect run_command("sort --sources 'a\tb\nd'") == CommandResult {
+      exit_code: 1,
+      stdout: "ba\ta\u{fffd}b\u{fffd}d:1\n",
+      stderr: "a\u{fffd}b\u{fffd}d:2: \"x\" is set aside: unfamiliar character x (U+0078)\n"
+        + "2 read: 1 listed, 0 merged, 1 set aside\n",
+    }
+  })
+}
+
+// ---- Setting headwords aside ----
 
 test "each line that's set aside is reported with its number" with scenarios {
   input = concat(["café\n\nilé\nil", [0xe9], "\ncafé\na\x1b[2J\n"])
@@ -57,101 +89,6 @@ test "each line that's set aside is reported with its number" with scenarios {
 
         """,
     }
-  })
-}
-
-test "an empty list sorts to an empty list" with scenarios {
-  with_tool(() => {
-    expect run_command("sort")
-      == CommandResult { stderr: "0 read: 0 listed, 0 merged, 0 set aside\n" }
-  })
-}
-
-test "there's no list if any file can't be read" with scenarios {
-  with_tool([("ade", ade)], () => {
-    expect run_command("sort ade x")
-      == CommandResult { exit_code: 2, stderr: "headwords: \"x\": no such file or folder\n" }
-  })
-}
-
-test "there's no list if normalizing a second time changes a word" with scenarios {
-  Normalizer.decompose.answer_next(["a", "il\u{e9}"])
-  with_tool(() => {
-    expect run_command("sort", input: "a\n\nil\u{e9}") == CommandResult {
-      exit_code: 3,
-      stderr: "headwords: -:3: \"il\u{e9}\" changed when it was normalized again\n",
-    }
-  })
-}
-
-test "neither command has a result if Python fails, on either pass" with scenarios {
-  is_second_pass = each(false, true)
-  if is_second_pass { Normalizer.decompose.answer_next(["a", "b"]) }
-  reason = if each(true, false) {
-    Normalizer.decompose.answer_next(glue.LibraryError { message: "MemoryError" })
-    "Python failed: MemoryError"
-  } else {
-    Normalizer.decompose.answer_next(["a"])
-    "Python didn't return one word for each that it was given"
-  }
-
-  with_tool(() => {
-    expect run_command(each("sort", "explain a b"), input: "a\nb")
-      == CommandResult { exit_code: 3, stderr: "headwords: {reason}\n" }
-  })
-}
-
-test "a file's name can't add a line or a source" with scenarios {
-  with_tool([("a\tb\nd", "ba\nx")], () => {
-    expect run_command("sort --sources 'a\tb\nd'") == CommandResult {
-      exit_code: 1,
-      stdout: "ba\ta\u{fffd}b\u{fffd}d:1\n",
-      stderr: "a\u{fffd}b\u{fffd}d:2: \"x\" is set aside: unfamiliar character x (U+0078)\n"
-        + "2 read: 1 listed, 0 merged, 1 set aside\n",
-    }
-  })
-}
-
-test "a reader that goes away ends the tool with 141" with scenarios {
-  with_tool([("ade", ade)], () => {
-    process = start_command("sort ade")
-    process.close_output()
-    expect process.wait_for_exit(1m) == 141
-  })
-}
-
-test "explain uses the editors' tone order" with scenarios {
-  with_tool(() => {
-    expect run_command("explain --tones high,mid,low bà bá") == CommandResult {
-      stdout: "bá comes before bà: the letters tie, "
-        + "and on letter 2 (a), high is before low in the tone order high,mid,low.\n",
-    }
-  })
-}
-
-test "explain takes a word that begins with a hyphen" with scenarios {
-  with_tool(() => {
-    expect run_command("explain -kí kí").stdout.starts_with("kí comes before -kí:")
-  })
-}
-
-test "explain says why a word has no place in the list" with scenarios {
-  with_tool(() => {
-    expect run_command("explain coco ''") == CommandResult {
-      exit_code: 1,
-      stderr: "word:1: \"coco\" is set aside: unfamiliar character c (U+0063)\n"
-        + "word:2: \"\" is set aside: it has no letters\n",
-    }
-  })
-}
-
-test "homographs are in order of their numbers, and merge in either kind of digit" with scenarios {
-  with_tool(() => {
-    expect run_command("sort", input: "ọkọ10\nỌkọ\nọkọ²\nọkọ\nọkọ̀3\nọkọ2\nọkọ́1\nọkọ1\nọkọ ilé\n")
-      == CommandResult {
-        stdout: "ọkọ̀³\nọkọ\nọkọ¹\nọkọ²\nọkọ¹⁰\nỌkọ\nọkọ́¹\nọkọ ilé\n",
-        stderr: "9 read: 8 listed, 1 merged, 0 set aside\n",
-      }
   })
 }
 
@@ -178,21 +115,34 @@ test "digits that aren't a homograph number are set aside, and so is a tab" with
   })
 }
 
-test "explain compares homograph numbers" with scenarios {
+test "a headword with two spaces in a row is set aside, and a gloss keeps them" with scenarios {
+  input = "ilé    house\nilé  ìwé\tschool\n  ilé ìwé  \ta  school\nomi water\n"
   with_tool(() => {
-    expect run_command("explain ọkọ10 ọkọ²") == CommandResult {
-      stdout: "ọkọ² comes before ọkọ¹⁰: the words tie, and number 2 is before number 10.\n",
-    }
+    expect run_command("sort --glosses", input: input) == CommandResult {
+      exit_code: 1,
+      stdout: "ilé ìwé\ta  school\nomi water\n",
+      stderr: """
+        -:1: "ilé    house" is set aside: it has two spaces in a row
+        -:2: "ilé  ìwé\tschool" is set aside: it has two spaces in a row
+        4 read: 2 listed, 0 merged, 2 set aside
 
-    expect run_command("explain ẹ̀rọ1 ẹ̀rọ") == CommandResult {
-      stdout: "ẹ̀rọ comes before ẹ̀rọ¹: the words tie, "
-        + "and an unnumbered word is before a numbered one.\n",
+        """,
     }
-
-    expect run_command("explain ọkọ2 ọkọ²")
-      == CommandResult { stdout: "Both are ọkọ², so they would be merged.\n" }
   })
 }
+
+test "two spaces need no --glosses to set a headword aside, and a title keeps them" with scenarios {
+  with_tool(() => {
+    expect run_command("sort --titles", input: "Head  word\nilé  ìwé\n  omi  \n") == CommandResult {
+      exit_code: 1,
+      stdout: "Head  word\nomi\n",
+      stderr: "-:2: \"ilé  ìwé\" is set aside: it has two spaces in a row\n"
+        + "2 read: 1 listed, 0 merged, 1 set aside\n",
+    }
+  })
+}
+
+// ---- Glosses ----
 
 test "--glosses gives each gloss a line, with the places that were merged into it" with scenarios {
   files: Files = [
@@ -240,6 +190,27 @@ test "a gloss is precomposed, and keeps its tabs, capitals and vertical lines" w
   })
 }
 
+test "a gloss stays with its tone and number, and doesn't move its word" with scenarios {
+  input = "bà\tverb\nbá2\tverb\nbá1\tverb\nbá\nba\tverb\nbá²\tverb\nbá²\tpreposition\n"
+  with_tool(() => {
+    expect run_command("sort --glosses --tones high,mid,low", input: input) == CommandResult {
+      stdout: "bá\nbá¹\tverb\nbá²\tverb\nbá²\tpreposition\nba\tverb\nbà\tverb\n",
+      stderr: "7 read: 6 listed, 1 merged, 0 set aside\n",
+    }
+  })
+}
+
+test "an invisible space at either end of a gloss makes no sense of its own" with scenarios {
+  input = "ilé\t\u{a0}\nilé\thouse\nilé\thouse\u{a0}\nilé\t\u{200b} house\u{3000}\t\u{200b}\r\n"
+    + "ilé\tbig\u{a0}house\nomi\t\u{202f}\n"
+  with_tool(() => {
+    expect run_command("sort --glosses --sources", input: input) == CommandResult {
+      stdout: "ilé\thouse\t-:1\t-:2\t-:3\t-:4\nilé\tbig\u{a0}house\t-:5\nomi\t-:6\n",
+      stderr: "6 read: 3 listed, 3 merged, 0 set aside\n",
+    }
+  })
+}
+
 test "a line with no headword or a bad gloss is set aside, and quoted whole" with scenarios {
   damage = each(concat(["\u{fffd}"]), concat([[0xe9]]))
   input = concat([
@@ -263,33 +234,31 @@ test "a line with no headword or a bad gloss is set aside, and quoted whole" wit
   })
 }
 
-test "a gloss stays with its tone and number, and doesn't move its word" with scenarios {
-  input = "bà\tverb\nbá2\tverb\nbá1\tverb\nbá\nba\tverb\nbá²\tverb\nbá²\tpreposition\n"
-  with_tool(() => {
-    expect run_command("sort --glosses --tones high,mid,low", input: input) == CommandResult {
-      stdout: "bá\nbá¹\tverb\nbá²\tverb\nbá²\tpreposition\nba\tverb\nbà\tverb\n",
-      stderr: "7 read: 6 listed, 1 merged, 0 set aside\n",
+test "a Unicode line separator sets a gloss or a title line aside" with scenarios {
+  files: Files = [
+    ("ade.txt", "Headword\tMeaning\u{2029}oko\tfarm\u{2029}"),
+    ("bisi.txt", "Headword\tMeaning\nilé\thouse\u{2028}omi\twater\nẹja\tfish\n"),
+  ]
+
+  with_tool(files, () => {
+    expect run_command("sort --glosses --titles ade.txt bisi.txt") == CommandResult {
+      exit_code: 1,
+      stdout: "Headword\tMeaning\nẹja\tfish\n",
+      stderr: "ade.txt:1: \"Headword\tMeaning\u{fffd}oko\tfarm\u{fffd}\" is set aside: "
+        + "unfamiliar character U+2029\n"
+        + "bisi.txt:2: \"ilé\thouse\u{fffd}omi\twater\" is set aside: unfamiliar character U+2028\n"
+        + "3 read: 1 listed, 0 merged, 2 set aside\n",
+    }
+
+    expect run_command("sort --titles", input: "Headword\u{2028}omi\u{2028}ilé") == CommandResult {
+      exit_code: 1,
+      stderr: "-:1: \"Headword\u{fffd}omi\u{fffd}ilé\" is set aside: unfamiliar character U+2028\n"
+        + "1 read: 0 listed, 0 merged, 1 set aside\n",
     }
   })
 }
 
-test "there's no list if normalizing a second time changes a gloss" with scenarios {
-  Normalizer.decompose.answer_next(["a", "ba\tcaf\u{e9}"])
-  with_tool(() => {
-    expect run_command("sort --glosses", input: "a\nba\tcaf\u{e9}") == CommandResult {
-      exit_code: 3,
-      stderr: "headwords: -:2: \"ba\u{fffd}caf\u{e9}\" changed when it was normalized again\n",
-    }
-  })
-}
-
-test "explain takes no glosses" with scenarios {
-  with_tool(() => {
-    expect run_command("explain --glosses ba be").exit_code == 2
-    expect run_command("explain 'ba\tmeet' be").stderr
-      == "word:1: \"ba\tmeet\" is set aside: unfamiliar character U+0009\n"
-  })
-}
+// ---- Title lines ----
 
 test "--titles keeps the first title line at the top, and counts none" with scenarios {
   files: Files = [
@@ -348,6 +317,18 @@ test "a title line keeps a tab at its start, and needs no entry after it" with s
   })
 }
 
+test "the lines below a title line keep their numbers" with scenarios {
+  input = "Headword\tMeaning\ncoco\tcocoa\noko\tfarm\n"
+  with_tool(() => {
+    expect run_command("sort --glosses --titles", input: input) == CommandResult {
+      exit_code: 1,
+      stdout: "Headword\tMeaning\noko\tfarm\n",
+      stderr: "-:2: \"coco\tcocoa\" is set aside: unfamiliar character c (U+0063)\n"
+        + "2 read: 1 listed, 0 merged, 1 set aside\n",
+    }
+  })
+}
+
 test "a damaged title line is set aside, whether it's read first or later" with scenarios {
   damage = each(concat(["\u{fffd}"]), concat([[0xe9]]))
   damaged = concat(["Entr", damage, "e\tSens\nomi\teau\n"])
@@ -364,44 +345,6 @@ test "a damaged title line is set aside, whether it's read first or later" with 
         """,
     }
   })
-}
-
-test "the lines below a title line keep their numbers" with scenarios {
-  input = "Headword\tMeaning\ncoco\tcocoa\noko\tfarm\n"
-  with_tool(() => {
-    expect run_command("sort --glosses --titles", input: input) == CommandResult {
-      exit_code: 1,
-      stdout: "Headword\tMeaning\noko\tfarm\n",
-      stderr: "-:2: \"coco\tcocoa\" is set aside: unfamiliar character c (U+0063)\n"
-        + "2 read: 1 listed, 0 merged, 1 set aside\n",
-    }
-  })
-}
-
-test "without --titles, the first line is sorted like any other" with scenarios {
-  input = "Headword\tMeaning\najá\tdog\nilé\thouse\rodò\triver\n"
-  with_tool(() => {
-    expect run_command("sort --glosses", input: input) == CommandResult {
-      exit_code: 1,
-      stdout: "ajá\tdog\nHeadword\tMeaning\n",
-      stderr: "-:3: \"ilé\thouse\u{fffd}odò\triver\" is set aside: unfamiliar character U+000D\n"
-        + "3 read: 2 listed, 0 merged, 1 set aside\n",
-    }
-  })
-}
-
-test "there's no list if normalizing a second time changes a title line" with scenarios {
-  Normalizer.decompose.answer_next(["Entr\u{e9}e", "a"])
-  with_tool(() => {
-    expect run_command("sort --titles", input: "Entr\u{e9}e\na") == CommandResult {
-      exit_code: 3,
-      stderr: "headwords: -:1: \"Entr\u{e9}e\" changed when it was normalized again\n",
-    }
-  })
-}
-
-test "explain takes no titles" with scenarios {
-  with_tool(() => { expect run_command("explain --titles ba be").exit_code == 2 })
 }
 
 test "a list with no titles has its first entry reported, with exit code 1" with scenarios {
@@ -444,72 +387,19 @@ test "a list sorted again with --titles comes back unchanged" with scenarios {
   })
 }
 
-test "a Unicode line separator sets a gloss or a title line aside" with scenarios {
-  files: Files = [
-    ("ade.txt", "Headword\tMeaning\u{2029}oko\tfarm\u{2029}"),
-    ("bisi.txt", "Headword\tMeaning\nilé\thouse\u{2028}omi\twater\nẹja\tfish\n"),
-  ]
-
-  with_tool(files, () => {
-    expect run_command("sort --glosses --titles ade.txt bisi.txt") == CommandResult {
-      exit_code: 1,
-      stdout: "Headword\tMeaning\nẹja\tfish\n",
-      stderr: "ade.txt:1: \"Headword\tMeaning\u{fffd}oko\tfarm\u{fffd}\" is set aside: "
-        + "unfamiliar character U+2029\n"
-        + "bisi.txt:2: \"ilé\thouse\u{fffd}omi\twater\" is set aside: unfamiliar character U+2028\n"
-        + "3 read: 1 listed, 0 merged, 2 set aside\n",
-    }
-
-    expect run_command("sort --titles", input: "Headword\u{2028}omi\u{2028}ilé") == CommandResult {
-      exit_code: 1,
-      stderr: "-:1: \"Headword\u{fffd}omi\u{fffd}ilé\" is set aside: unfamiliar character U+2028\n"
-        + "1 read: 0 listed, 0 merged, 1 set aside\n",
-    }
-  })
-}
-
-test "a headword with two spaces in a row is set aside, and a gloss keeps them" with scenarios {
-  input = "ilé    house\nilé  ìwé\tschool\n  ilé ìwé  \ta  school\nomi water\n"
+test "without --titles, the first line is sorted like any other" with scenarios {
+  input = "Headword\tMeaning\najá\tdog\nilé\thouse\rodò\triver\n"
   with_tool(() => {
     expect run_command("sort --glosses", input: input) == CommandResult {
       exit_code: 1,
-      stdout: "ilé ìwé\ta  school\nomi water\n",
-      stderr: """
-        -:1: "ilé    house" is set aside: it has two spaces in a row
-        -:2: "ilé  ìwé\tschool" is set aside: it has two spaces in a row
-        4 read: 2 listed, 0 merged, 2 set aside
-
-        """,
+      stdout: "ajá\tdog\nHeadword\tMeaning\n",
+      stderr: "-:3: \"ilé\thouse\u{fffd}odò\triver\" is set aside: unfamiliar character U+000D\n"
+        + "3 read: 2 listed, 0 merged, 1 set aside\n",
     }
   })
 }
 
-test "two spaces need no --glosses to set a headword aside, and a title keeps them" with scenarios {
-  with_tool(() => {
-    expect run_command("sort --titles", input: "Head  word\nilé  ìwé\n  omi  \n") == CommandResult {
-      exit_code: 1,
-      stdout: "Head  word\nomi\n",
-      stderr: "-:2: \"ilé  ìwé\" is set aside: it has two spaces in a row\n"
-        + "2 read: 1 listed, 0 merged, 1 set aside\n",
-    }
-
-    expect run_command("explain 'ilé ìwé' 'ilé  ìwé'") == CommandResult {
-      exit_code: 1,
-      stderr: "word:2: \"ilé  ìwé\" is set aside: it has two spaces in a row\n",
-    }
-  })
-}
-
-test "an invisible space at either end of a gloss makes no sense of its own" with scenarios {
-  input = "ilé\t\u{a0}\nilé\thouse\nilé\thouse\u{a0}\nilé\t\u{200b} house\u{3000}\t\u{200b}\r\n"
-    + "ilé\tbig\u{a0}house\nomi\t\u{202f}\n"
-  with_tool(() => {
-    expect run_command("sort --glosses --sources", input: input) == CommandResult {
-      stdout: "ilé\thouse\t-:1\t-:2\t-:3\t-:4\nilé\tbig\u{a0}house\t-:5\nomi\t-:6\n",
-      stderr: "6 read: 3 listed, 3 merged, 0 set aside\n",
-    }
-  })
-}
+// ---- Quoted cells ----
 
 // The report for a line of a quoted cell, given as its place and its quoted text.
 fn in_cell(line: Str) -> Text {
@@ -568,5 +458,133 @@ test "without --glosses, no line opens a cell" with scenarios {
     }
 
     expect run_command("sort --titles", input: "\"Word\nilé\n").stdout == "\"Word\nilé\n"
+  })
+}
+
+// ---- Explaining ----
+
+test "explain uses the editors' tone order" with scenarios {
+  with_tool(() => {
+    expect run_command("explain --tones high,mid,low bà bá") == CommandResult {
+      stdout: "bá comes before bà: the letters tie, "
+        + "and on letter 2 (a), high is before low in the tone order high,mid,low.\n",
+    }
+  })
+}
+
+test "explain compares homograph numbers" with scenarios {
+  with_tool(() => {
+    expect run_command("explain ọkọ10 ọkọ²") == CommandResult {
+      stdout: "ọkọ² comes before ọkọ¹⁰: the words tie, and number 2 is before number 10.\n",
+    }
+
+    expect run_command("explain ẹ̀rọ1 ẹ̀rọ") == CommandResult {
+      stdout: "ẹ̀rọ comes before ẹ̀rọ¹: the words tie, "
+        + "and an unnumbered word is before a numbered one.\n",
+    }
+
+    expect run_command("explain ọkọ2 ọkọ²")
+      == CommandResult { stdout: "Both are ọkọ², so they would be merged.\n" }
+  })
+}
+
+test "explain takes a word that begins with a hyphen" with scenarios {
+  with_tool(() => {
+    expect run_command("explain -kí kí").stdout.starts_with("kí comes before -kí:")
+  })
+}
+
+test "explain says why a word has no place in the list" with scenarios {
+  with_tool(() => {
+    expect run_command("explain coco ''") == CommandResult {
+      exit_code: 1,
+      stderr: "word:1: \"coco\" is set aside: unfamiliar character c (U+0063)\n"
+        + "word:2: \"\" is set aside: it has no letters\n",
+    }
+  })
+}
+
+test "explain sets aside a word with two spaces in a row" with scenarios {
+  with_tool(() => {
+    expect run_command("explain 'ilé ìwé' 'ilé  ìwé'") == CommandResult {
+      exit_code: 1,
+      stderr: "word:2: \"ilé  ìwé\" is set aside: it has two spaces in a row\n",
+    }
+  })
+}
+
+test "explain takes no glosses" with scenarios {
+  with_tool(() => {
+    expect run_command("explain --glosses ba be").exit_code == 2
+    expect run_command("explain 'ba\tmeet' be").stderr
+      == "word:1: \"ba\tmeet\" is set aside: unfamiliar character U+0009\n"
+  })
+}
+
+test "explain takes no titles" with scenarios {
+  with_tool(() => { expect run_command("explain --titles ba be").exit_code == 2 })
+}
+
+// ---- Runs that stop early ----
+
+test "there's no list if any file can't be read" with scenarios {
+  with_tool([("ade", ade)], () => {
+    expect run_command("sort ade x")
+      == CommandResult { exit_code: 2, stderr: "headwords: \"x\": no such file or folder\n" }
+  })
+}
+
+test "a reader that goes away ends the tool with 141" with scenarios {
+  with_tool([("ade", ade)], () => {
+    process = start_command("sort ade")
+    process.close_output()
+    expect process.wait_for_exit(1m) == 141
+  })
+}
+
+test "neither command has a result if Python fails, on either pass" with scenarios {
+  is_second_pass = each(false, true)
+  if is_second_pass { Normalizer.decompose.answer_next(["a", "b"]) }
+  reason = if each(true, false) {
+    Normalizer.decompose.answer_next(glue.LibraryError { message: "MemoryError" })
+    "Python failed: MemoryError"
+  } else {
+    Normalizer.decompose.answer_next(["a"])
+    "Python didn't return one word for each that it was given"
+  }
+
+  with_tool(() => {
+    expect run_command(each("sort", "explain a b"), input: "a\nb")
+      == CommandResult { exit_code: 3, stderr: "headwords: {reason}\n" }
+  })
+}
+
+test "there's no list if normalizing a second time changes a word" with scenarios {
+  Normalizer.decompose.answer_next(["a", "il\u{e9}"])
+  with_tool(() => {
+    expect run_command("sort", input: "a\n\nil\u{e9}") == CommandResult {
+      exit_code: 3,
+      stderr: "headwords: -:3: \"il\u{e9}\" changed when it was normalized again\n",
+    }
+  })
+}
+
+test "there's no list if normalizing a second time changes a gloss" with scenarios {
+  Normalizer.decompose.answer_next(["a", "ba\tcaf\u{e9}"])
+  with_tool(() => {
+    expect run_command("sort --glosses", input: "a\nba\tcaf\u{e9}") == CommandResult {
+      exit_code: 3,
+      stderr: "headwords: -:2: \"ba\u{fffd}caf\u{e9}\" changed when it was normalized again\n",
+    }
+  })
+}
+
+test "there's no list if normalizing a second time changes a title line" with scenarios {
+  Normalizer.decompose.answer_next(["Entr\u{e9}e", "a"])
+  with_tool(() => {
+    expect run_command("sort --titles", input: "Entr\u{e9}e\na") == CommandResult {
+      exit_code: 3,
+      stderr: "headwords: -:1: \"Entr\u{e9}e\" changed when it was normalized again\n",
+    }
   })
 }
