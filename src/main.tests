@@ -27,6 +27,17 @@ test "lists from different keyboards become one, whichever comes first" with sce
   })
 }
 
+test "letters come first, and hyphens, spaces, capitals and macrons break ties" with scenarios {
+  input =
+    "gba\nilé-ìwé\nIléìwé\nṣá\nn̄kọ\ngùn\nilé ìwé\nNkọ\ng-ba\nsùn\niléìwé\nnkọ\ns\u{329}a\u{301}\n"
+  with_tool(() => {
+    expect run_command("sort", input: input) == CommandResult {
+      stdout: "g-ba\ngùn\ngba\niléìwé\nIléìwé\nilé ìwé\nilé-ìwé\nnkọ\nn̄kọ\nNkọ\nsùn\nṣá\n",
+      stderr: "13 read: 12 listed, 1 merged, 0 set aside\n",
+    }
+  })
+}
+
 test "editors choose the order of the tones" with scenarios {
   with_tool(() => {
     expect run_command("sort", input: "bá\nbà\nba").stdout == "bà\nba\nbá\n"
@@ -86,6 +97,25 @@ test "each line that's set aside is reported with its number" with scenarios {
         -:5: "café" is set aside: unfamiliar character c (U+0063)
         -:6: "a\u{fffd}[2J" is set aside: unfamiliar character U+001B
         5 read: 1 listed, 0 merged, 4 set aside
+
+        """,
+    }
+  })
+}
+
+test "a misplaced or unfamiliar mark sets its word aside" with scenarios {
+  with_tool(() => {
+    expect run_command("sort", input: "ạ\nś\n\nà\u{301}\nǒ\nn'ílé\n-\nńlá\n") == CommandResult {
+      exit_code: 1,
+      stdout: "ńlá\n",
+      stderr: """
+        -:1: "ạ" is set aside: misplaced or extra mark ◌\u{323} (U+0323)
+        -:2: "ś" is set aside: misplaced or extra mark ◌\u{301} (U+0301)
+        -:4: "à\u{301}" is set aside: misplaced or extra mark ◌\u{301} (U+0301)
+        -:5: "ǒ" is set aside: unfamiliar character ◌\u{30c} (U+030C)
+        -:6: "n'ílé" is set aside: unfamiliar character ' (U+0027)
+        -:7: "-" is set aside: it has no letters
+        7 read: 1 listed, 0 merged, 6 set aside
 
         """,
     }
@@ -469,6 +499,11 @@ test "explain uses the editors' tone order" with scenarios {
       stdout: "bá comes before bà: the letters tie, "
         + "and on letter 2 (a), high is before low in the tone order high,mid,low.\n",
     }
+
+    expect run_command("explain --tones high,mid,low igbà igbá") == CommandResult {
+      stdout: "igbá comes before igbà: the letters tie, "
+        + "and on letter 3 (a), high is before low in the tone order high,mid,low.\n",
+    }
   })
 }
 
@@ -485,6 +520,14 @@ test "explain compares homograph numbers" with scenarios {
 
     expect run_command("explain ọkọ2 ọkọ²")
       == CommandResult { stdout: "Both are ọkọ², so they would be merged.\n" }
+  })
+}
+
+test "explain knows one word that was typed in two ways" with scenarios {
+  precomposed = "\u{1eb9}\u{301}k\u{1ecd}\u{300}"
+  with_tool(() => {
+    expect run_command("explain e\u{301}\u{329}ko\u{300}\u{323} {precomposed}")
+      == CommandResult { stdout: "Both are {precomposed}, so they would be merged.\n" }
   })
 }
 
@@ -585,6 +628,38 @@ test "there's no list if normalizing a second time changes a title line" with sc
     expect run_command("sort --titles", input: "Entr\u{e9}e\na") == CommandResult {
       exit_code: 3,
       stderr: "headwords: -:1: \"Entr\u{e9}e\" changed when it was normalized again\n",
+    }
+  })
+}
+
+// ---- Limits that README.md warns of ----
+
+test "in joined lists, a later title is an entry and a byte-order mark is a fault" with scenarios {
+  input = "Headword\tMeaning\nilé\thouse\nHeadword\tMeaning\najá\tdog\n\u{feff}omi\twater\n"
+  with_tool(() => {
+    expect run_command("sort --glosses --titles", input: input) == CommandResult {
+      exit_code: 1,
+      stdout: "Headword\tMeaning\najá\tdog\nHeadword\tMeaning\nilé\thouse\n",
+      stderr: "-:5: \"\u{feff}omi\twater\" is set aside: unfamiliar character U+FEFF\n"
+        + "4 read: 3 listed, 0 merged, 1 set aside\n",
+    }
+  })
+}
+
+test "a saved source or a direction mark makes a gloss different" with scenarios {
+  input = "ilé\thouse\tade.txt:1\nilé\thouse\nilé\thouse\u{200e}\n"
+  with_tool(() => {
+    expect run_command("sort --glosses", input: input)
+      == CommandResult { stdout: input, stderr: "3 read: 3 listed, 0 merged, 0 set aside\n" }
+  })
+}
+
+test "an inch mark beside a broken cell hides it" with scenarios {
+  input = "ìṣó\t2\" nail\t\"iron\nhome\tn.\"\n"
+  with_tool(() => {
+    expect run_command("sort --glosses", input: input) == CommandResult {
+      stdout: "home\tn.\"\nìṣó\t2\" nail\t\"iron\n",
+      stderr: "2 read: 2 listed, 0 merged, 0 set aside\n",
     }
   })
 }
