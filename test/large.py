@@ -5,12 +5,12 @@ The model never parses text. It makes each word from known letters and tones, wo
 from those as README.md describes it, and types the word as several keyboards would.
 """
 import itertools
-import os
 import random
-import subprocess
 import sys
 import unicodedata
 from collections import namedtuple
+
+from program import as_input, place_in, run
 
 ALPHABET = "a b d e ẹ f g gb h i j k l m n o ọ p r s ṣ t u w y".split()
 TONE_BEARERS = "a e ẹ i o ọ u m n".split()
@@ -95,11 +95,6 @@ def printed_lines(word, lines):
     ]
 
 
-def run(*arguments, input=None):
-    command = [os.environ["PROGRAM"], *arguments]
-    return subprocess.run(command, input=input, capture_output=True, encoding="utf-8")
-
-
 def check(line_count, tone_order, has_glosses, titles=()):
     lines, strange_places, sound_titles = {}, [], {}
     for name, title in itertools.zip_longest(["first", "second"], titles):
@@ -131,28 +126,27 @@ def check(line_count, tone_order, has_glosses, titles=()):
     tones = ["--tones", ",".join(tone_order)]
     options = tones + (["--glosses"] if has_glosses else []) + (["--titles"] if titles else [])
     result = run("sort", *options, "--sources", "first", "second")
-    assert result.returncode == 1, result.stderr[-500:]
+    assert result.exit_code == 1, result.errors[-5:]
 
     listed = [line for word in words for line in printed_lines(word, lines[word])]
     heading = list(sound_titles.values())[:1]
-    expected = heading + ["\t".join([text, *places]) for text, places in listed] + [""]
-    for got, wanted in itertools.zip_longest(result.stdout.split("\n"), expected):
+    expected = heading + ["\t".join([text, *places]) for text, places in listed]
+    for got, wanted in itertools.zip_longest(result.output, expected):
         assert got == wanted, f"expected {wanted!r}, but got {got!r}"
 
-    *reports, counts, _ = result.stderr.split("\n")
     left_out = [place for place, title in sound_titles.items() if title not in heading]
-    assert [line.split(": ")[0] for line in reports] == strange_places + left_out
+    assert [place_in(report) for report in result.reports] == strange_places + left_out
     read = line_count + len(titles) - len(sound_titles)
     merged = read - len(listed) - len(strange_places)
-    assert counts == f"{read} read: {len(listed)} listed, {merged} merged, {len(strange_places)} set aside"
+    assert result.counts == f"{read} read: {len(listed)} listed, {merged} merged, {len(strange_places)} set aside"
 
-    merged_list = "".join(text + "\n" for text in heading + [text for text, _ in listed])
-    again = run("sort", *options, input=merged_list)
-    assert (again.returncode, again.stdout) == (0, merged_list), "the list didn't come back unchanged"
+    merged_list = heading + [text for text, _ in listed]
+    again = run("sort", *options, input=as_input(merged_list))
+    assert (again.exit_code, again.output) == (0, merged_list), "the list didn't come back unchanged"
 
     for at in rng.sample(range(1, len(words)), 5):
         earlier, later = words[at - 1], words[at]
-        answer = run("explain", *tones, typed(later), typed(earlier)).stdout
+        [answer] = run("explain", *tones, typed(later), typed(earlier)).output
         assert answer.startswith(f"{printed(earlier)} comes before {printed(later)}: "), answer
 
 

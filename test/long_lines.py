@@ -4,12 +4,13 @@
 Each line here takes about a second at most. Work that grew with the square of its size would take
 minutes.
 """
-import os
 import random
 import subprocess
 import sys
 import unicodedata
 from collections import Counter
+
+from program import run
 
 PIECE_COUNT = 500_000
 SECONDS_ALLOWED = 20
@@ -38,12 +39,7 @@ KINDS = {
 
 def sort(kind, line, *options, above="be\n"):
     try:
-        return subprocess.run(
-            [os.environ["PROGRAM"], "sort", *options],
-            input=f"{above}{line}\nba\n".encode(),
-            capture_output=True,
-            timeout=SECONDS_ALLOWED,
-        )
+        return run("sort", *options, input=f"{above}{line}\nba\n", timeout=SECONDS_ALLOWED)
     except subprocess.TimeoutExpired:
         sys.exit(f"a line of {kind} took more than {SECONDS_ALLOWED} seconds")
 
@@ -59,9 +55,9 @@ for kind, (pieces, is_headword) in KINDS.items():
         line = "a" + "".join(arrangement) + "a"
         result = sort(kind, line)
         listed = [unicodedata.normalize("NFC", line)] if is_headword else []
-        assert result.returncode == (0 if is_headword else 1), kind
-        assert result.stdout.decode().split("\n") == [*listed, "ba", "be", ""], kind
-        assert result.stderr.startswith(b"3 read: " if is_headword else b"-:2: "), kind
+        assert result.exit_code == (0 if is_headword else 1), kind
+        assert result.output == [*listed, "ba", "be"], kind
+        assert result.errors[0].startswith("3 read: " if is_headword else "-:2: "), kind
 
 # A gloss may hold any marks, so these go on to be precomposed. The last kind came with Unicode 15,
 # so an older Python leaves them out of order.
@@ -70,29 +66,29 @@ GLOSS_KINDS["new marks"] = "\U00010efd\U0001e08f\U0001e4ec\U0001e4ee\U0001e4ef"
 for kind, pieces in GLOSS_KINDS.items():
     gloss = "a" + "".join(rng.choices(pieces, k=PIECE_COUNT)) + "a"
     result = sort(f"{kind} in a gloss", f"abo\t{gloss}", "--glosses")
-    assert result.returncode == 0, kind
-    first, *others = result.stdout.decode().split("\n")
-    assert others == ["ba", "be", ""], kind
+    assert result.exit_code == 0, kind
+    first, *others = result.output
+    assert others == ["ba", "be"], kind
 
     # This ignores the order of the marks, since Python would take minutes to sort them.
     assert decomposed_counts(first) == decomposed_counts(f"abo\t{gloss}"), kind
 
 padding = "".join(rng.choices(" \u00a0\u2000\u200b\ufeff", k=PIECE_COUNT))
 result = sort("padding", f"abo\t{padding}female{padding}\t{padding}", "--glosses")
-assert (result.returncode, result.stdout) == (0, b"abo\tfemale\nba\nbe\n")
+assert (result.exit_code, result.output) == (0, ["abo\tfemale", "ba", "be"])
 
 # Only the last of these columns opens a cell.
 result = sort("columns", "abo" + '\t\u00a0a""' * PIECE_COUNT + f'\t{padding}"', "--glosses")
-assert (result.returncode, result.stdout) == (1, b"be\n")
+assert (result.exit_code, result.output) == (1, ["be"])
 
 # A title line may hold any marks too, and is quoted with its tabs if it's set aside.
 for kind, pieces in {"marks": MARKS, "tabs": "\ta"}.items():
     title = "".join(rng.choices(pieces, k=PIECE_COUNT)) + "a"
     result = sort(f"{kind} in a title", title, "--titles", above="")
-    first, *others = result.stdout.decode().split("\n")
-    assert (result.returncode, others) == (0, ["ba", ""]), kind
+    first, *others = result.output
+    assert (result.exit_code, others) == (0, ["ba"]), kind
     assert decomposed_counts(first) == decomposed_counts(title), kind
 
     result = sort(f"{kind} in a damaged title", f"{title}\ufffd", "--titles", above="")
-    assert (result.returncode, result.stdout) == (1, b"ba\n"), kind
-    assert result.stderr.decode().startswith(f'-:1: "{title}\ufffd" is set aside: '), kind
+    assert (result.exit_code, result.output) == (1, ["ba"]), kind
+    assert result.errors[0].startswith(f'-:1: "{title}\ufffd" is set aside: '), kind

@@ -4,10 +4,10 @@
 Each list is compared with a plain model of which lines are in a quoted cell. The merge has to exit
 with 0 just when it reports no line, and to come back unchanged when it's sorted again.
 """
-import os
 import random
 import re
-import subprocess
+
+from program import as_input, place_in, run
 
 SPACES = " \u00a0\u2000\u200b\ufeff"
 HEADWORDS = ["ba", "il\u00e9", "omi", "omi ba", " ba ", "omi  ba", "", "\ufeff"]
@@ -31,11 +31,6 @@ def numbers_in_cells(lines):
                     break
 
 
-def sort(*arguments, input=b""):
-    result = subprocess.run([os.environ["PROGRAM"], "sort", *arguments], input=input, capture_output=True)
-    return result.returncode, result.stdout, result.stderr.decode().split("\n")[:-2]
-
-
 def check(options, list_count, most_lines):
     names, in_cells = [f"list{nth}" for nth in range(list_count)], []
     for name in names:
@@ -45,13 +40,16 @@ def check(options, list_count, most_lines):
         if "--glosses" in options:
             in_cells += [f"{name}:{number}" for number in numbers_in_cells(lines)]
 
-    exit_code, merged, reports = sort(*options, *names)
-    assert exit_code == (1 if reports else 0), reports
-    assert [report.split(": ")[0] for report in reports if report.endswith(IN_CELL)] == in_cells
-    assert sort(*options, input=merged) == (0, merged, []), "the list didn't come back unchanged"
+    merged = run("sort", *options, *names)
+    assert merged.exit_code == (1 if merged.reports else 0), merged.reports
+    assert [place_in(report) for report in merged.reports if report.endswith(IN_CELL)] == in_cells
 
-    _, with_sources, _ = sort(*options, "--sources", *names)
-    assert not set(re.findall(r"list\d+:\d+", with_sources.decode())) & set(in_cells)
+    again = run("sort", *options, input=as_input(merged.output))
+    assert (again.exit_code, again.reports) == (0, []), again.errors
+    assert again.output == merged.output, "the list didn't come back unchanged"
+
+    with_sources = run("sort", *options, "--sources", *names).output
+    assert not set(re.findall(r"list\d+:\d+", "\n".join(with_sources))) & set(in_cells)
 
 
 for options in [[], ["--titles"], ["--glosses"], ["--glosses", "--titles"]]:

@@ -4,11 +4,11 @@
 The proofs start from what Python's decomposition returns. This starts from what a contributor typed.
 """
 import itertools
-import os
 import re
-import subprocess
 import sys
 import unicodedata
+
+from program import place_in, run
 
 TONE = "[\u0300\u0304\u0301]"
 LETTER = f"(?:[eo]\u0323?{TONE}?|[aiumn]{TONE}?|s\u0323?|[bdfghjklprtwy])"
@@ -29,37 +29,30 @@ def printed(typed):
 
 
 def sort(lines, *options):
-    result = subprocess.run(
-        [os.environ["PROGRAM"], "sort", *options], input="\n".join(lines).encode(), capture_output=True
-    )
-    stdout, stderr = (stream.decode().split("\n")[:-1] for stream in (result.stdout, result.stderr))
-
-    # splitlines knows every character that some program takes for the end of a line.
-    hiding = [line for line in stdout + stderr if line.splitlines() != [line]]
-    assert not hiding, f"these lines hide others: {hiding!a}"
-    return result.returncode, stdout, stderr
+    return run("sort", *options, input="\n".join(lines))
 
 
 def check(lines):
     trimmed = (line.strip(" \t\r\f") for line in lines)
     expected = [(number, printed(text)) for number, text in enumerate(trimmed, 1) if text]
 
-    exit_code, rows, errors = sort(lines, "--sources")
-    assert exit_code == 1, errors[-1:]
-    *set_aside, counts = errors
-    entries = [row.split("\t-:") for row in rows]
+    result = sort(lines, "--sources")
+    assert result.exit_code == 1, result.errors[-1:]
+    entries = [row.split("\t-:") for row in result.output]
     fates = [(int(number), word) for word, *numbers in entries for number in numbers]
-    fates += [(int(message.split(":")[1]), None) for message in set_aside]
+    fates += [(int(report.split(":")[1]), None) for report in result.reports]
     for got, wanted in itertools.zip_longest(sorted(fates, key=lambda fate: fate[0]), expected):
         assert got == wanted, f"expected {wanted!a}, but got {got!a}"
 
     words = [word for word, *_ in entries]
     assert len(set(words)) == len(words), "a word is listed twice"
-    merged = len(expected) - len(words) - len(set_aside)
-    assert counts == f"{len(expected)} read: {len(words)} listed, {merged} merged, {len(set_aside)} set aside"
+    read, listed, set_aside = len(expected), len(words), len(result.reports)
+    merged = read - listed - set_aside
+    assert result.counts == f"{read} read: {listed} listed, {merged} merged, {set_aside} set aside"
 
     # Editors will merge the next contributions into this list, so it has to read back as itself.
-    assert sort(reversed(words))[:2] == (0, words)
+    again = sort(reversed(words))
+    assert (again.exit_code, again.output) == (0, words)
 
 
 def check_glosses(glosses):
@@ -75,13 +68,18 @@ def check_glosses(glosses):
         elif gloss:
             listed["ba\t" + unicodedata.normalize("NFC", gloss)] = None
 
-    exit_code, rows, errors = sort([f"ba\t{gloss}" for gloss in glosses], "--glosses")
-    assert exit_code == 1, errors[-1:]
-    assert [int(message.split(":")[1]) for message in errors[:-1]] == refused
-    for got, wanted in itertools.zip_longest(rows, listed):
+    result = sort([f"ba\t{gloss}" for gloss in glosses], "--glosses")
+    assert result.exit_code == 1, result.errors[-1:]
+    assert [place_in(report) for report in result.reports] == [f"-:{number}" for number in refused]
+    for got, wanted in itertools.zip_longest(result.output, listed):
         assert got == wanted, f"expected {wanted!a}, but got {got!a}"
 
-    assert sort(rows, "--glosses")[:2] == (0, rows)
+    check_glosses_read_back(result.output)
+
+
+def check_glosses_read_back(rows):
+    again = sort(rows, "--glosses")
+    assert (again.exit_code, again.output) == (0, rows)
 
 
 # This leaves out the code points that are unassigned, private or surrogates.
@@ -92,7 +90,7 @@ characters = [
 ]
 check([f"{before}{char}" for char in characters for before in ("", "e")])
 for awkward in [AWKWARD, AWKWARD_FOR_NUMBERS]:
-    check(["".join(run) for size in range(5) for run in itertools.product(awkward, repeat=size)])
+    check(["".join(chars) for size in range(5) for chars in itertools.product(awkward, repeat=size)])
 
 # A quotation mark alone opens a cell that nothing closes, so it goes last.
 check_glosses([f"e{char}." for char in characters] + sorted(characters, key=lambda char: char == '"'))
@@ -101,6 +99,6 @@ check_glosses([gloss for char in characters for gloss in (f"{char}.", f".{char}"
 # Python may know an older Unicode than Stet, which precomposes the glosses. A list still has to read
 # back as itself, so two spellings of a newer character mustn't be printed as two identical lines.
 newer = [f"ba\t{char}" for char in map(chr, range(0x20000)) if unicodedata.category(char) == "Cn"]
-exit_code, rows, _ = sort([*newer, "ba\t\U000105d2\u0307"], "--glosses")
-assert exit_code == 0 and len(set(rows)) == len(rows)
-assert sort(rows, "--glosses")[:2] == (0, rows)
+result = sort([*newer, "ba\t\U000105d2\u0307"], "--glosses")
+assert result.exit_code == 0 and len(set(result.output)) == len(result.output)
+check_glosses_read_back(result.output)
