@@ -9,6 +9,7 @@ import random
 import sys
 import unicodedata
 from collections import namedtuple
+from dataclasses import dataclass, field
 
 from program import as_input, place_in, run
 
@@ -23,6 +24,7 @@ SUPERSCRIPTS = str.maketrans("0123456789", "⁰¹²³⁴⁵⁶⁷⁸⁹")
 
 Word = namedtuple("Word", "sounds number")
 Sound = namedtuple("Sound", "gap letter is_capital mark")
+Answer = namedtuple("Answer", "words output output_with_sources reported_places counts")
 rng = random.Random(1)
 
 
@@ -95,59 +97,98 @@ def printed_lines(word, lines):
     ]
 
 
-def check(line_count, tone_order, has_glosses, titles=()):
-    lines, strange_places, sound_titles = {}, [], {}
-    for name, title in itertools.zip_longest(["first", "second"], titles):
-        with open(name, "w", encoding="utf-8") as file:
-            top = typed_title(title) if title else ""
-            file.write(top)
-            title_number = top.count("\n")
-            if title in BAD_GLOSSES:
-                strange_places.append(f"{name}:{title_number}")
-            elif title:
-                sound_titles[f"{name}:{title_number}"] = unicodedata.normalize("NFC", title)
+@dataclass
+class Written:
+    """What has been written in the lists. A place is a list's name and a line number."""
 
-            for number in range(title_number + 1, title_number + line_count // 2 + 1):
-                # With few letters to choose from, many words tie.
-                word = make_word(rng.choice([ALPHABET, ["g", "gb", "b", "ẹ"], ["n", "ọ"]]))
-                gloss = rng.choice(GLOSSES + [None] * 4) if has_glosses else None
-                ending = typed_gloss(gloss) if has_glosses else ""
-                if rng.random() < 0.01:
-                    file.write(typed(word) + rng.choice(STRANGERS) + ending + "\n")
-                    strange_places.append(f"{name}:{number}")
-                elif has_glosses and rng.random() < 0.01:
-                    file.write(typed(word) + typed_gloss(rng.choice(BAD_GLOSSES)) + "\n")
-                    strange_places.append(f"{name}:{number}")
-                else:
-                    file.write(typed(word) + ending + "\n")
-                    lines.setdefault(word, []).append((gloss, f"{name}:{number}"))
+    entries: dict = field(default_factory=dict)  # For each word, the gloss and place of each of its lines.
+    titles: dict = field(default_factory=dict)  # For each sound title line's place, how it would print.
+    faulty_places: list = field(default_factory=list)
 
-    words = sorted(lines, key=lambda word: model_key(word, tone_order))
-    tones = ["--tones", ",".join(tone_order)]
-    options = tones + (["--glosses"] if has_glosses else []) + (["--titles"] if titles else [])
-    result = run("sort", *options, "--sources", "first", "second")
+
+def write_list(written, name, line_count, has_glosses, title):
+    top = typed_title(title) if title else ""
+    title_number = top.count("\n")
+    if title in BAD_GLOSSES:
+        written.faulty_places.append(f"{name}:{title_number}")
+    elif title:
+        written.titles[f"{name}:{title_number}"] = unicodedata.normalize("NFC", title)
+
+    with open(name, "w", encoding="utf-8") as file:
+        file.write(top)
+        for number in range(title_number + 1, title_number + line_count + 1):
+            file.write(make_line(written, f"{name}:{number}", has_glosses) + "\n")
+
+
+def make_line(written, place, has_glosses):
+    """Returns an entry, which now and then has a fault, and records it."""
+    # With few letters to choose from, many words tie.
+    word = make_word(rng.choice([ALPHABET, ["g", "gb", "b", "ẹ"], ["n", "ọ"]]))
+    gloss = rng.choice(GLOSSES + [None] * 4) if has_glosses else None
+    ending = typed_gloss(gloss) if has_glosses else ""
+    if rng.random() < 0.01:
+        written.faulty_places.append(place)
+        return typed(word) + rng.choice(STRANGERS) + ending
+    if has_glosses and rng.random() < 0.01:
+        written.faulty_places.append(place)
+        return typed(word) + typed_gloss(rng.choice(BAD_GLOSSES))
+    written.entries.setdefault(word, []).append((gloss, place))
+    return typed(word) + ending
+
+
+def model_answer(written, tone_order):
+    words = sorted(written.entries, key=lambda word: model_key(word, tone_order))
+    listed = [line for word in words for line in printed_lines(word, written.entries[word])]
+    heading = list(written.titles.values())[:1]
+    left_out = [place for place, title in written.titles.items() if title not in heading]
+
+    sound = sum(len(lines) for lines in written.entries.values())
+    faulty = len(written.faulty_places)
+    return Answer(
+        words=words,
+        output=heading + [text for text, _ in listed],
+        output_with_sources=heading + ["\t".join([text, *places]) for text, places in listed],
+        reported_places=written.faulty_places + left_out,
+        counts=f"{sound + faulty} read: {len(listed)} listed, {sound - len(listed)} merged, {faulty} set aside",
+    )
+
+
+def check_list(result, answer):
     assert result.exit_code == 1, result.errors[-5:]
-
-    listed = [line for word in words for line in printed_lines(word, lines[word])]
-    heading = list(sound_titles.values())[:1]
-    expected = heading + ["\t".join([text, *places]) for text, places in listed]
-    for got, wanted in itertools.zip_longest(result.output, expected):
+    for got, wanted in itertools.zip_longest(result.output, answer.output_with_sources):
         assert got == wanted, f"expected {wanted!r}, but got {got!r}"
 
-    left_out = [place for place, title in sound_titles.items() if title not in heading]
-    assert [place_in(report) for report in result.reports] == strange_places + left_out
-    read = line_count + len(titles) - len(sound_titles)
-    merged = read - len(listed) - len(strange_places)
-    assert result.counts == f"{read} read: {len(listed)} listed, {merged} merged, {len(strange_places)} set aside"
 
-    merged_list = heading + [text for text, _ in listed]
-    again = run("sort", *options, input=as_input(merged_list))
-    assert (again.exit_code, again.output) == (0, merged_list), "the list didn't come back unchanged"
+def check_reports(result, answer):
+    assert [place_in(report) for report in result.reports] == answer.reported_places
+    assert result.counts == answer.counts
 
+
+def check_sorting_again(options, output):
+    again = run("sort", *options, input=as_input(output))
+    assert (again.exit_code, again.output) == (0, output), "the list didn't come back unchanged"
+
+
+def check_explanations(tones, words):
     for at in rng.sample(range(1, len(words)), 5):
         earlier, later = words[at - 1], words[at]
-        [answer] = run("explain", *tones, typed(later), typed(earlier)).output
-        assert answer.startswith(f"{printed(earlier)} comes before {printed(later)}: "), answer
+        [sentence] = run("explain", *tones, typed(later), typed(earlier)).output
+        assert sentence.startswith(f"{printed(earlier)} comes before {printed(later)}: "), sentence
+
+
+def check(line_count, tone_order, has_glosses, titles=()):
+    names, written = ["first", "second"], Written()
+    for name, title in itertools.zip_longest(names, titles):
+        write_list(written, name, line_count // 2, has_glosses, title)
+    answer = model_answer(written, tone_order)
+
+    tones = ["--tones", ",".join(tone_order)]
+    options = tones + (["--glosses"] if has_glosses else []) + (["--titles"] if titles else [])
+    result = run("sort", *options, "--sources", *names)
+    check_list(result, answer)
+    check_reports(result, answer)
+    check_sorting_again(options, answer.output)
+    check_explanations(tones, answer.words)
 
 
 for order in itertools.permutations(["low", "mid", "high"]):
