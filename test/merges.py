@@ -7,28 +7,18 @@ with 0 just when it reports no line, and to come back unchanged when it's sorted
 import random
 import re
 
+from cell_model import numbers_in_cells
 from program import as_input, place_in, run
 
-SPACES = " \u00a0\u2000\u200b\ufeff"
+SOME_SPACES = " \u00a0\u2000\u200b\ufeff"
 HEADWORDS = ["ba", "il\u00e9", "omi", "omi ba", " ba ", "omi  ba", "", "\ufeff"]
-PIECES = ["a", "\u0301", "\t", "\t", '"', '\t"', '""', "\r", "\u2028", *SPACES]
+PIECES = ["a", "\u0301", "\t", "\t", '"', '\t"', '""', "\r", "\u2028", *SOME_SPACES]
 IN_CELL = "is set aside: it's part of a quoted cell that isn't closed on its line"
 rng = random.Random(1)
 
 
 def make_line():
     return rng.choice(HEADWORDS) + rng.choice(["", "\t", "\t"]) + "".join(rng.choices(PIECES, k=rng.randint(0, 4)))
-
-
-def numbers_in_cells(lines):
-    numbered = ((number, line) for number, line in enumerate(lines, 1) if line.strip(" \t\r"))
-    for number, line in numbered:
-        if line.count('"') % 2 and re.search(f'(^|\t)[{SPACES}]*"', line):
-            yield number
-            for later_number, later in numbered:
-                yield later_number
-                if later.count('"') % 2:
-                    break
 
 
 def check(options, list_count, most_lines):

@@ -8,6 +8,7 @@ import re
 import sys
 import unicodedata
 
+from cell_model import SPACES, numbers_in_cells
 from program import place_in, run
 
 TONE = "[\u0300\u0304\u0301]"
@@ -15,7 +16,6 @@ LETTER = f"(?:[eo]\u0323?{TONE}?|[aiumn]{TONE}?|s\u0323?|[bdfghjklprtwy])"
 NUMBER = "(?<![ -])(?:[1-9][0-9]?|[¹²³⁴-⁹][⁰¹²³⁴-⁹]?)"
 HEADWORD = re.compile(f"[ -]*{LETTER}(?:[ -]|{LETTER})*(?:{NUMBER})?", re.ASCII | re.IGNORECASE)
 SUPERSCRIPTS = str.maketrans("0123456789", "⁰¹²³⁴⁵⁶⁷⁸⁹")
-SPACES = " \u00a0\u202f\u205f\u2060\u3000\ufeff" + "".join(map(chr, range(0x2000, 0x200C)))
 AWKWARD = "gbEsn -\u00e9\u1ecd\u0323\u0329\u0300\u0304\u0341"
 AWKWARD_FOR_NUMBERS = "e -\u0329\u0301019⁰¹⁹"
 
@@ -56,19 +56,18 @@ def check(lines):
 
 
 def check_glosses(glosses):
-    """Gives them all to one word. At least one has to be listed, and none may have two quotation marks."""
-    listed, refused, is_cell_open = {}, [], False
+    """Gives them all to one word. At least one has to be listed, and at least one set aside."""
+    lines = [f"ba\t{gloss}" for gloss in glosses]
+    in_cells = set(numbers_in_cells(lines))
+    listed, refused = {}, []
     for number, typed in enumerate(glosses, 1):
         gloss = typed.lstrip(SPACES).rstrip(SPACES + "\t\f\r")
-        if is_cell_open or gloss.startswith('"'):
-            is_cell_open ^= gloss.count('"') % 2 == 1
-            refused.append(number)
-        elif re.search("[\x00-\x08\x0a-\x1f\x7f-\x9f\u2028\u2029\ufffd]", gloss):
+        if number in in_cells or re.search("[\x00-\x08\x0a-\x1f\x7f-\x9f\u2028\u2029\ufffd]", gloss):
             refused.append(number)
         elif gloss:
             listed["ba\t" + unicodedata.normalize("NFC", gloss)] = None
 
-    result = sort([f"ba\t{gloss}" for gloss in glosses], "--glosses")
+    result = sort(lines, "--glosses")
     assert result.exit_code == 1, result.errors[-1:]
     assert [place_in(report) for report in result.reports] == [f"-:{number}" for number in refused]
     for got, wanted in itertools.zip_longest(result.output, listed):
@@ -92,7 +91,7 @@ check([f"{before}{char}" for char in characters for before in ("", "e")])
 for awkward in [AWKWARD, AWKWARD_FOR_NUMBERS]:
     check(["".join(chars) for size in range(5) for chars in itertools.product(awkward, repeat=size)])
 
-# A quotation mark alone opens a cell that nothing closes, so it goes last.
+# A quotation mark alone opens a cell that nothing closes. It goes last, so as to hide no others.
 check_glosses([f"e{char}." for char in characters] + sorted(characters, key=lambda char: char == '"'))
 check_glosses([gloss for char in characters for gloss in (f"{char}.", f".{char}")])
 
