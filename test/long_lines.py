@@ -59,6 +59,14 @@ for kind, (pieces, is_headword) in KINDS.items():
         assert result.output == [*listed, "ba", "be"], kind
         assert result.errors[0].startswith("3 read: " if is_headword else "-:2: "), kind
 
+# One letter under 200,000 marks, with every tone typed before every dot, doesn't hold up its file.
+with open("stacked", "w", encoding="utf-8") as file:
+    file.write("be\na" + "\u0301" * 100_000 + "\u0323" * 100_000 + "\nba\n")
+result = run("sort", "stacked", timeout=SECONDS_ALLOWED)
+assert (result.exit_code, result.output) == (1, ["ba", "be"])
+assert result.errors[0].startswith("stacked:2: ")
+assert result.counts == "3 read: 2 listed, 0 merged, 1 set aside"
+
 # A gloss may hold any marks, so these go on to be precomposed. The last kind came with Unicode 15,
 # so an older Python leaves them out of order.
 GLOSS_KINDS = {kind: pieces for kind, (pieces, _) in KINDS.items() if kind != "control characters"}

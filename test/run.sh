@@ -29,12 +29,6 @@ expect_text err 'second:2: "coco" is set aside'
 expect_exit 0 "$PROGRAM" sort < expected
 diff expected out
 
-# One letter under 200,000 marks, with every tone typed before every dot, doesn't hold up the rest.
-python3 -X utf8 -c 'print("be\na" + "\u0301" * 100_000 + "\u0323" * 100_000 + "\nba")' > stacked
-expect_exit 1 timeout 20 "$PROGRAM" sort stacked
-expect_text err 'stacked:2: '
-expect_text err '3 read: 2 listed, 0 merged, 1 set aside'
-
 expect_exit 2 "$PROGRAM" sort missing
 expect_text err 'no such file or folder'
 
