@@ -216,3 +216,12 @@ modules, and these scripts try the built program.
 - test/merges.py mixes quotation marks, invisible spaces and line separators, and sorts each merge again.
 - test/long_lines.py checks that no kind of very long line holds up a run.
 - test/run.sh checks the exit codes, including those for a missing file and a full disk.
+
+## Finding your way in the code
+Start at `sort` in src/main.stet, which takes the lists through these modules in turn.
+1. src/word_list.stet cuts each file into lines, and decides what kind of line each one is.
+2. src/decomposition.stet has Python decompose them, and checks its answer.
+3. src/sifting.stet makes each line an entry or a title, or sets it aside. It reads words with
+   src/headword.stet, and glosses and titles with src/free_text.stet.
+4. src/dictionary.stet merges the entries, and orders them by the keys from src/sort_key.stet.
+5. src/report.stet words the list, the reports and the counts.
